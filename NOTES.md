@@ -1,0 +1,12 @@
+# Notes
+
+## Open questions
+- **Is it enough to tell maps apart by their seeds?** SPEC.md doesn't say what happens when a snapshot or a cursor is handed to the wrong map. The package uses no clock or outside randomness, so a map has no identity but its seed. A map refuses the snapshots of a map with another seed, and can't recognize those of a map with the same one.
+
+## Rules that must always hold
+1. My cursor yields exactly what a copy taken at its snapshot would, whatever is written or pruned meanwhile. So does a lookup.
+2. I see all of a batch or none of it, and each batch makes exactly one new version.
+3. Pruning never changes the present, or any version that I still have pinned.
+4. Once I release a snapshot, reading it is refused for good, and everyone else's snapshots stay as they were.
+5. Finding a key takes expected logarithmic time, however many versions of it are kept.
+6. Once pruning has caught up, the map keeps nothing that neither the present nor a snapshot can see.

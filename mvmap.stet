@@ -1,0 +1,3 @@
+// An ordered map that remembers its past.
+
+pub module
