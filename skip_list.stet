@@ -1,0 +1,125 @@
+// A skip list whose nodes live in one list and are linked by index. It doesn't know how its items
+// are ordered: each search is given a test that says which items come before the one it wants.
+
+import random
+
+// Each level links a quarter of the nodes below it, so 16 levels suit the 2^32 nodes that a NodeId
+// can name.
+const max_height = 16
+
+// A node holds its lowest links itself, so that a search finds them in the same place as the item.
+// Only one node in 64 has more.
+const inline_levels = 3
+
+pub type NodeId = index of SkipList.nodes
+type Level = Int where 0 <= it < max_height
+type Height = u8 where 1 <= it <= max_height
+
+// This node has no item. Every level is a ring that starts and ends with it.
+const head = NodeId(0)
+
+type Node<T: Owned> {
+  item: T?,
+  height: Height,
+  links: [NodeId; inline_levels] = [head; inline_levels],
+  // Where the rest of this node's links start in upper_links.
+  upper_start: u32 = 0,
+}
+
+pub type SkipList<T: Owned> {
+  nodes: List<Node<T>>,
+  upper_links: List<NodeId>,
+  // The height of the tallest node that has been linked, which is where a search starts.
+  height: Height,
+  heights: random.Rng,
+  pub readonly size: Size,
+}
+
+// A position between two items, as the last node before it on each level. It's only good until the
+// list's next insertion.
+pub type Gap { before: [NodeId; max_height] }
+
+pub fn SkipList.new(seed: i128) -> SkipList<T> {
+  SkipList {
+    nodes: [Node { item: none, height: max_height }],
+    upper_links: List.filled(max_height - inline_levels, head),
+    height: 1,
+    heights: random.new(seed),
+    size: 0,
+  }
+}
+
+pub fn SkipList.item(self, id: NodeId) -> read T {
+  @nodes[id].item else panic("the node is in the list")
+}
+
+// Returns the node that follows this one, or none if it's the last.
+pub fn SkipList.after(self, id: NodeId) -> NodeId? {
+  next = @link(id, 0)
+  if next == head { none } else { next }
+}
+
+// Returns the node that follows a gap, or none if the gap is at the end.
+pub fn SkipList.after_gap(self, gap: Gap) -> NodeId? { @after(gap.before[0]) }
+
+// Finds the gap that follows the items which pass the test. They must all come before the others.
+pub fn SkipList.find_gap(self, is_before: fn(T) -> Bool) -> Gap {
+  var before = [head; max_height], at = head
+
+  // The nearest node that's known to follow the gap, which needn't be tested again on lower levels.
+  var limit = head
+  for level in reverse 0..Int(@height) {
+    var next = @link(at, level)
+    while next != limit and is_before(@item(next)) {
+      at = next
+      next = @link(at, level)
+    }
+
+    limit = next
+    before[level] = at
+  }
+
+  Gap { before }
+}
+
+pub fn SkipList.insert(edit self, gap: Gap, take item: T) -> NodeId {
+  id = @add_node()
+  @nodes[id].item = item
+  @size += 1
+
+  height = @nodes[id].height
+  @height = max(@height, height)
+  for level in 0..Int(height) {
+    previous = gap.before[level]
+    @set_link(id, level, @link(previous, level))
+    @set_link(previous, level, id)
+  }
+
+  id
+}
+
+fn SkipList.add_node(edit self) -> NodeId {
+  height = height_from(@heights.next())
+  @nodes.push(Node { item: none, height, upper_start: u32(@upper_links.size) })
+  if height > inline_levels { @upper_links.grow_by(Int(height) - inline_levels, head) }
+  NodeId(@nodes.size - 1)
+}
+
+// Each pair of zeros at the low end of the bits adds a level.
+fn height_from(random_bits: u64) -> Height {
+  u8(min(1 + Int(random_bits.trailing_zeros()) / 2, max_height))
+}
+
+fn SkipList.link(self, id: NodeId, level: Level) -> NodeId {
+  node = @nodes[id]
+  if level < inline_levels { return node.links[level] }
+  @upper_links[Int(node.upper_start) + level - inline_levels]
+}
+
+fn SkipList.set_link(edit self, id: NodeId, level: Level, next: NodeId) {
+  if level < inline_levels {
+    @nodes[id].links[level] = next
+  } else {
+    @upper_links[Int(@nodes[id].upper_start) + level - inline_levels] = next
+  }
+}
