@@ -19,16 +19,22 @@ type Height = u8 where 1 <= it <= max_height
 const head = NodeId(0)
 
 type Node<T: Owned> {
+  // This is none while the node is vacant.
   item: T?,
+  // A node keeps its height and its upper links when it's reused. The heights stay random, since
+  // they play no part in choosing which node that is.
   height: Height,
   links: [NodeId; inline_levels] = [head; inline_levels],
   // Where the rest of this node's links start in upper_links.
   upper_start: u32 = 0,
+  // The node before this one on its top level, which lets it be removed without a search.
+  back: NodeId = head,
 }
 
 pub type SkipList<T: Owned> {
   nodes: List<Node<T>>,
   upper_links: List<NodeId>,
+  vacant: List<NodeId>,
   // The height of the tallest node that has been linked, which is where a search starts.
   height: Height,
   heights: random.Rng,
@@ -36,13 +42,14 @@ pub type SkipList<T: Owned> {
 }
 
 // A position between two items, as the last node before it on each level. It's only good until the
-// list's next insertion.
+// list's next insertion or removal.
 pub type Gap { before: [NodeId; max_height] }
 
 pub fn SkipList.new(seed: i128) -> SkipList<T> {
   SkipList {
     nodes: [Node { item: none, height: max_height }],
     upper_links: List.filled(max_height - inline_levels, head),
+    vacant: [],
     height: 1,
     heights: random.new(seed),
     size: 0,
@@ -82,8 +89,9 @@ pub fn SkipList.find_gap(self, is_before: fn(T) -> Bool) -> Gap {
   Gap { before }
 }
 
+// Adds an item. Its id stays the same until it's removed, and may then be given to another.
 pub fn SkipList.insert(edit self, gap: Gap, take item: T) -> NodeId {
-  id = @add_node()
+  id = @vacant.pop() else @add_node()
   @nodes[id].item = item
   @size += 1
 
@@ -91,11 +99,26 @@ pub fn SkipList.insert(edit self, gap: Gap, take item: T) -> NodeId {
   @height = max(@height, height)
   for level in 0..Int(height) {
     previous = gap.before[level]
-    @set_link(id, level, @link(previous, level))
-    @set_link(previous, level, id)
+    @join(id, @link(previous, level), level)
+    @join(previous, id, level)
   }
 
   id
+}
+
+// Drops an item, in expected constant time.
+pub fn SkipList.remove(edit self, id: NodeId) {
+  require @nodes[id].item is not none
+
+  var previous = @nodes[id].back
+  for level in reverse 0..Int(@nodes[id].height) {
+    while @link(previous, level) != id { previous = @link(previous, level) }
+    @join(previous, @link(id, level), level)
+  }
+
+  @nodes[id].item = none
+  @vacant.push(id)
+  @size -= 1
 }
 
 fn SkipList.add_node(edit self) -> NodeId {
@@ -116,7 +139,9 @@ fn SkipList.link(self, id: NodeId, level: Level) -> NodeId {
   @upper_links[Int(node.upper_start) + level - inline_levels]
 }
 
-fn SkipList.set_link(edit self, id: NodeId, level: Level, next: NodeId) {
+// Makes one node follow another on a level.
+fn SkipList.join(edit self, id: NodeId, next: NodeId, level: Level) {
+  if @nodes[next].height == level + 1 { @nodes[next].back = id }
   if level < inline_levels {
     @nodes[id].links[level] = next
   } else {

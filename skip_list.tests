@@ -17,8 +17,15 @@ fn nodes_on(list: SkipList<Int>, level: Level) -> List<NodeId> {
 fn expect_items(list: SkipList<Int>, items: [Int]) {
   ids = nodes_on(list, 0)
   expect ids.map(id => list.item(id)) == items and list.size == items.size
-  for level in 1..max_height {
-    expect nodes_on(list, level) == ids.filter(id => list.nodes[id].height > level)
+  expect list.nodes.size == 1 + ids.size + list.vacant.size
+  for level in 0..max_height {
+    linked = nodes_on(list, level)
+    expect linked == ids.filter(id => list.nodes[id].height > level)
+    for at, id in linked {
+      if list.nodes[id].height == level + 1 {
+        expect list.nodes[id].back == if at == 0 { head } else { linked[at - 1] }
+      }
+    }
   }
 }
 
@@ -38,6 +45,31 @@ test "a list that's tall enough to need upper links is linked on every level" {
   expect_items(list, List.filled_by(2000, n => n))
 }
 
+test "it stays linked while items come and go" (seed: Int) {
+  var list = SkipList<Int>.new(seed), rng = random.new(i128(seed) + 1)
+  var added = List<(NodeId, Int)>()
+  for _ in 0..4 {
+    for _ in 0..100 {
+      number = rng.below(500)
+      added.push((add(edit list, number), number))
+    }
+
+    for _ in 0..rng.below(added.size + 1) {
+      (id, number) = added.swap_remove(rng.below(added.size))
+      expect list.item(id) == number
+      list.remove(id)
+    }
+
+    expect_items(list, added.map(pair => pair.1).sorted())
+  }
+}
+
+test "a steady turnover of items needs no more nodes" {
+  var list = SkipList<Int>.new(1)
+  for n in 0..1000 { list.remove(add(edit list, n)) }
+  expect list.nodes.size == 2
+}
+
 test height_from {
   0b1      => 1
   0b10     => 1
@@ -53,6 +85,9 @@ test "a search tests a logarithmic number of items, whatever order they came in"
   size = 1 << bits
   stride = each(1, size - 1, 7919)
   var list = SkipList<Int>.new(each(0..2))
+
+  // The items go into nodes that have been used before.
+  for id in List.filled_by(size, n => add(edit list, n)) { list.remove(id) }
   for n in 0..size { _ = add(edit list, n * stride % size) }
 
   var tests = 0
