@@ -3,8 +3,10 @@
 
 import random
 
-// Each level links a quarter of the nodes below it, so 16 levels suit the 2^32 nodes that a NodeId
-// can name.
+// A NodeId has 32 bits, and the head takes one of its values.
+const max_items = (1 << 32) - 1
+
+// Each level links a quarter of the nodes below it, so 16 levels are enough for that many.
 const max_height = 16
 
 // A node holds its lowest links itself, so that a search finds them in the same place as the item.
@@ -56,6 +58,9 @@ pub fn SkipList.new(seed: i128) -> SkipList<T> {
   }
 }
 
+// The number of items that could still be added.
+pub fn SkipList.room(self) -> Int { max_items - @size }
+
 pub fn SkipList.item(self, id: NodeId) -> read T {
   @nodes[id].item else panic("the node is in the list")
 }
@@ -104,6 +109,13 @@ pub fn SkipList.insert(edit self, gap: Gap, take item: T) -> NodeId {
   }
 
   id
+}
+
+// Swaps an item for one that belongs in the same position.
+pub fn SkipList.replace(edit self, id: NodeId, take item: T) {
+  require @nodes[id].item is not none
+
+  @nodes[id].item = item
 }
 
 // Drops an item, in expected constant time.
