@@ -1,28 +1,37 @@
-// An ordered map that remembers its past. Each batch of puts and deletes makes one new version.
+// An ordered map that remembers its past. Each batch of puts and deletes makes one new version,
+// and a snapshot pins a version for reading until it's released.
+//
+// Each value that a key has had is a revision, with its own node in a skip list and the range of
+// versions that see it. A write ends one revision's lifetime and starts another's.
 
 pub module
 
-import ./skip_list { NodeId, SkipList }
+import ./pins { Lifetime, Pins }
+import ./skip_list { Gap, NodeId, SkipList }
 
-// A new map is at version 0, and each batch adds one.
-pub type Version = Int where it >= 0
+pub type Version = pins.Version
+pub type Snapshot = pins.Snapshot
+pub type Refusal = pins.Refusal
 
 pub type Change<K: Owned, V: Owned> = put(K, V) | delete(K)
 
-// A map has room for 2^32 - 1 values.
+// A map has room for 2^32 - 1 values, including the old ones that it's keeping.
 pub data Full {}
 
 Full is Shown {
   fn text(self) -> Text { "the map has no room for this batch" }
 }
 
-// One value that a key has had.
-type Revision<K: Owned, V: Owned> { key: K, value: V }
+// The end of a lifetime that hasn't ended yet. No map gets to this version.
+const open_end: Version = Int.max_value()
+
+type Revision<K: Owned, V: Owned> { key: K, value: V, lifetime: Lifetime }
 
 pub type VersionedMap<K: Owned, V: Owned> {
   compare: fn(K, K) -> Int,
-  // These are sorted by key.
+  // These are sorted by key, and then from newest to oldest. One key's lifetimes never overlap.
   revisions: SkipList<Revision<K, V>>,
+  pins: Pins,
   // The present version.
   pub readonly version: Version,
   // The number of keys in the present version.
@@ -35,19 +44,38 @@ pub fn natural_order<K: Ordered>(a: K, b: K) -> Int {
 }
 
 // Makes an empty map. `compare(a, b)` is negative if a comes first, positive if b does, and 0 if
-// they're the same key, and it has to be a total order. The seed only affects speed, but keep it
-// from anyone who might choose keys to slow the map down.
+// they're the same key, and it has to be a total order. Give each map its own seed, which is
+// how it knows its own snapshots, and keep it from anyone who might choose keys to slow it down.
 pub fn VersionedMap.new(take compare: fn(K, K) -> Int, seed: i128) -> VersionedMap<K, V> {
-  VersionedMap { compare, revisions: SkipList.new(seed), version: 0, size: 0 }
+  VersionedMap { compare, revisions: SkipList.new(seed), pins: Pins.new(seed), version: 0, size: 0 }
 }
 
 // Returns a key's value in the present version.
 pub fn VersionedMap.get(self, key: K) -> read V? {
   from self
 
-  gap = @revisions.find_gap(revision => @compare(revision.key, key) < 0)
-  @revisions.item(try @revision_after(gap, key)).value
+  @value_at(@version, key)
 }
+
+// Returns the value that a key had when the snapshot was taken.
+pub fn VersionedMap.get_at(self, snapshot: Snapshot, key: K) -> read V? fails Refusal {
+  from self
+
+  @pins.check(snapshot)
+  @value_at(snapshot.version, key)
+}
+
+// Pins the present version. Release the snapshot when you've finished with it, or the map will keep
+// that version's values for good.
+pub fn VersionedMap.snapshot(edit self) -> Snapshot { @pins.add(@version) }
+
+pub fn VersionedMap.release(edit self, snapshot: Snapshot) fails Refusal { @pins.release(snapshot) }
+
+// The number of snapshots that haven't been released.
+pub fn VersionedMap.snapshot_count(self) -> Size { @pins.count() }
+
+// The number of values in memory, including the old ones.
+pub fn VersionedMap.stored_count(self) -> Size { @revisions.size }
 
 // Makes a batch's changes, in order, as one new version, and returns that version. A batch that
 // might not fit is refused before anything is changed.
@@ -67,26 +95,53 @@ pub fn VersionedMap.apply(edit self, take batch: List<Change<K, V>>) -> ignorabl
 }
 
 fn VersionedMap.put(edit self, take key: K, take value: V) {
-  gap = @revisions.find_gap(revision => @compare(revision.key, key) < 0)
-  present = @revision_after(gap, key)
-  revision = Revision { key, value }
+  gap = @find_gap(@version, key)
+  present = @revision_after(gap, @version, key)
+  revision = Revision { key, value, lifetime: Lifetime { first: @version, end: open_end } }
   if present is some(id) {
-    @revisions.replace(id, revision)
+    if not @retire(id) {
+      @revisions.item(id) = revision
+      return
+    }
   } else {
-    _ = @revisions.insert(gap, revision)
     @size += 1
   }
+
+  _ = @revisions.insert(gap, revision)
 }
 
 fn VersionedMap.delete(edit self, key: K) {
-  gap = @revisions.find_gap(revision => @compare(revision.key, key) < 0)
-  id = @revision_after(gap, key) else return
-  @revisions.remove(id)
+  id = @revision_after(@find_gap(@version, key), @version, key) else return
+  if not @retire(id) { @revisions.remove(id) }
   @size -= 1
 }
 
-// Returns the revision that follows a gap, if it's this key's.
-fn VersionedMap.revision_after(self, gap: skip_list.Gap, key: K) -> NodeId? {
+// Ends a revision's lifetime before the version that's being made, and says whether a snapshot
+// still needs it.
+fn VersionedMap.retire(edit self, id: NodeId) -> Bool {
+  edit lifetime = @revisions.item(id).lifetime
+  lifetime.end = @version
+  @pins.newest_within(lifetime) is not none
+}
+
+fn VersionedMap.value_at(self, version: Version, key: K) -> read V? {
+  from self
+
+  @revisions.item(try @revision_after(@find_gap(version, key), version, key)).value
+}
+
+// Finds the gap just before the only revision of a key that this version might see, which is the
+// newest one that isn't from a later version.
+fn VersionedMap.find_gap(self, version: Version, key: K) -> Gap {
+  @revisions.find_gap(revision => {
+    order = @compare(revision.key, key)
+    order < 0 or (order == 0 and revision.lifetime.first > version)
+  })
+}
+
+// Returns the revision that follows a gap, if it's this key's and the version sees it.
+fn VersionedMap.revision_after(self, gap: Gap, version: Version, key: K) -> NodeId? {
   id = try @revisions.after_gap(gap)
-  if @compare(@revisions.item(id).key, key) == 0 { id } else { none }
+  revision = @revisions.item(id)
+  if revision.lifetime.has(version) and @compare(revision.key, key) == 0 { id } else { none }
 }

@@ -61,7 +61,8 @@ pub fn SkipList.new(seed: i128) -> SkipList<T> {
 // The number of items that could still be added.
 pub fn SkipList.room(self) -> Int { max_items - @size }
 
-pub fn SkipList.item(self, id: NodeId) -> read T {
+// An item may be changed in place, as long as it still belongs in the same position.
+pub fn SkipList.item(self, id: NodeId) -> edit T {
   @nodes[id].item else panic("the node is in the list")
 }
 
@@ -109,13 +110,6 @@ pub fn SkipList.insert(edit self, gap: Gap, take item: T) -> NodeId {
   }
 
   id
-}
-
-// Swaps an item for one that belongs in the same position.
-pub fn SkipList.replace(edit self, id: NodeId, take item: T) {
-  require @nodes[id].item is not none
-
-  @nodes[id].item = item
 }
 
 // Drops an item, in expected constant time.

@@ -1,0 +1,69 @@
+// Keeps track of a map's snapshots: which versions are pinned, and which snapshots may be read.
+
+import sorted { SortedMap }
+
+// A new map is at version 0, and each batch adds one.
+pub type Version = Int where it >= 0
+
+// Pins one version of a map until it's released. A copy of a snapshot is the same snapshot, so
+// releasing either releases both.
+pub type Snapshot { pub readonly version: Version, serial: Int, map_seed: i128 }
+
+Snapshot is Equal
+
+// Why a snapshot can't be used.
+pub type Refusal = released | other_map
+
+Refusal is Shown {
+  fn text(self) -> Text {
+    match self {
+      :released => "the snapshot has been released"
+      :other_map => "the snapshot belongs to another map"
+    }
+  }
+}
+
+// The versions from `first` up to, but not including, `end`.
+pub data Lifetime { first: Version, end: Version }
+
+pub fn Lifetime.has(self, version: Version) -> Bool { @first <= version < @end }
+
+// A snapshot's version and serial number.
+type Pin = (Version, Int)
+
+fn Snapshot.pin(self) -> Pin { (@version, @serial) }
+
+pub type Pins {
+  map_seed: i128,
+  live: SortedMap<Pin, ()> = SortedMap.new(),
+  // No serial number is used twice, so a released snapshot can't be mistaken for a later one.
+  next_serial: Int = 0,
+}
+
+pub fn Pins.new(map_seed: i128) -> Pins { Pins { map_seed } }
+
+pub fn Pins.count(self) -> Size { @live.size }
+
+pub fn Pins.add(edit self, version: Version) -> Snapshot {
+  snapshot = Snapshot { version, serial: @next_serial, map_seed: @map_seed }
+  @next_serial += 1
+  _ = @live.put(snapshot.pin(), ())
+  snapshot
+}
+
+// Fails unless the snapshot may be read.
+pub fn Pins.check(self, snapshot: Snapshot) fails Refusal {
+  if snapshot.map_seed != @map_seed { fail :other_map }
+  if not @live.has(snapshot.pin()) { fail :released }
+}
+
+pub fn Pins.release(edit self, snapshot: Snapshot) fails Refusal {
+  @check(snapshot)
+  _ = @live.remove(snapshot.pin())
+}
+
+// Returns the newest pin on any version in a lifetime.
+pub fn Pins.newest_within(self, lifetime: Lifetime) -> Pin? {
+  newest = try @live.iter().less_than((lifetime.end, Int.min_value())).descending().first()
+  if newest.key.0 >= lifetime.first { newest.key } else { none }
+}
