@@ -6,6 +6,8 @@
 
 pub module
 
+part cursor
+
 import ./pins { Lifetime, Pins }
 import ./skip_list { Gap, NodeId, SkipList }
 

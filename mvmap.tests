@@ -1,5 +1,12 @@
 fn new_map() -> VersionedMap<Text, Int> { VersionedMap<Text, Int>.new(natural_order, seed: 1) }
 
+// Runs a cursor to its end, and lists what it yields.
+fn rest(take cursor: Cursor<Text>, map: VersionedMap<Text, Int>) -> Text {
+  var going = take cursor, entries = List<Text>()
+  while going.next(map) is some(entry) { entries.push("{entry.key}={entry.value}") }
+  entries.join(" ")
+}
+
 test "each batch makes one version, even if it changes nothing" {
   var map = new_map()
   expect map.version == 0
@@ -23,6 +30,8 @@ test "the comparison decides which keys are the same" {
   var map = VersionedMap<Text, Int>.new(ignoring_case, seed: 1)
   map.apply([:put("Ant", 1), :put("ANT", 2)])
   expect map.get("ant") == 2 and map.size == 1
+  snapshot = map.snapshot()
+  expect rest(map.scan(snapshot), map) == "ANT=2"
 }
 
 unique type Ticket { number: Int }
@@ -33,6 +42,10 @@ test "keys and values needn't be copyable or comparable" {
   var map = VersionedMap<Ticket, Ticket>.new(by_number, seed: 1)
   map.apply([:put(Ticket { number: 1 }, Ticket { number: 10 })])
   expect map.get(Ticket { number: 1 })?.number == 10
+
+  snapshot = map.snapshot()
+  var cursor = map.scan(snapshot, :inclusive(Ticket { number: 1 }))
+  expect cursor.next(map)?.value.number == 10
 }
 
 test "a snapshot sees what was there when it was taken" {
@@ -81,4 +94,46 @@ test "a write keeps the old value only if a snapshot sees it" {
   _ = map.snapshot()
   for n in 1..=100 { map.apply([:put("ant", n), :put("bee", n), :delete("bee")]) }
   expect map.stored_count() == 2
+}
+
+test "a scan keeps to its bounds" {
+  var map = new_map()
+  map.apply([:put("d", 3), :put("b", 1), :put("c", 2)])
+  snapshot = map.snapshot()
+  expect rest(map.scan(snapshot), map) == "b=1 c=2 d=3"
+  expect rest(map.scan(snapshot, :inclusive("b"), :exclusive("d")), map) == "b=1 c=2"
+  expect rest(map.scan(snapshot, :exclusive("b"), :inclusive("d")), map) == "c=2 d=3"
+  expect rest(map.scan(snapshot, high: :inclusive("a")), map) == ""
+  expect rest(map.scan(snapshot, :inclusive("c"), :inclusive("c")), map) == "c=2"
+  expect rest(map.scan(snapshot, :inclusive("d"), :inclusive("b")), map) == ""
+}
+
+test "a cursor doesn't see what's written behind it, under it or ahead of it" {
+  var map = new_map()
+  map.apply([:put("b", 1), :put("d", 2), :put("f", 3)])
+  snapshot = map.snapshot()
+  var cursor = map.scan(snapshot)
+  expect cursor.next(map)?.key == "b"
+
+  map.apply([:put("a", 9), :delete("b"), :put("c", 9), :put("d", 9), :delete("f"), :put("g", 9)])
+  map.apply([:put("b", 9)])
+  expect rest(cursor, map) == "d=2 f=3"
+
+  // That ran a copy of the cursor, so this one hasn't moved.
+  expect cursor.next(map)?.key == "d"
+}
+
+test "a cursor is refused once its snapshot is released, however far it has got" {
+  var map = new_map()
+  map.apply([:put("ant", 1)])
+  snapshot = map.snapshot()
+  var cursor = map.scan(snapshot)
+  for _ in 0..each(0..4) { _ = cursor.next(map) }
+
+  other = VersionedMap<Text, Int>.new(natural_order, seed: 2)
+  expect cursor.next(other) fails :other_map
+
+  map.release(snapshot)
+  expect cursor.next(map) fails :released
+  expect map.scan(snapshot) fails :released
 }
