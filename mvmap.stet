@@ -24,6 +24,9 @@ Full is Shown {
   fn text(self) -> Text { "the map has no room for this batch" }
 }
 
+// A change leaves at most one old revision behind, so pruning at this pace gains on the writes.
+const pruning_per_change = 2
+
 // The end of a lifetime that hasn't ended yet. No map gets to this version.
 const open_end: Version = Int.max_value()
 
@@ -71,6 +74,8 @@ pub fn VersionedMap.get_at(self, snapshot: Snapshot, key: K) -> read V? fails Re
 // that version's values for good.
 pub fn VersionedMap.snapshot(edit self) -> Snapshot { @pins.add(@version) }
 
+// Unpins a snapshot's version, and leaves the old values that it held for pruning. From then on,
+// the snapshot and its cursors are refused.
 pub fn VersionedMap.release(edit self, snapshot: Snapshot) fails Refusal { @pins.release(snapshot) }
 
 // The number of snapshots that haven't been released.
@@ -80,10 +85,13 @@ pub fn VersionedMap.snapshot_count(self) -> Size { @pins.count() }
 pub fn VersionedMap.stored_count(self) -> Size { @revisions.size }
 
 // Makes a batch's changes, in order, as one new version, and returns that version. A batch that
-// might not fit is refused before anything is changed.
+// might not fit is refused before anything is changed. Each batch also does a little pruning.
 pub fn VersionedMap.apply(edit self, take batch: List<Change<K, V>>) -> ignorable Version
     fails Full {
   if batch.count(change => change is :put(_, _)) > @revisions.room() { fail Full {} }
+
+  // This comes first, so that the batch can reuse the nodes.
+  @prune(pruning_per_change * batch.size)
 
   @version += 1
   for change in take batch {
@@ -94,6 +102,19 @@ pub fn VersionedMap.apply(edit self, take batch: List<Change<K, V>>) -> ignorabl
   }
 
   @version
+}
+
+// Frees the old values that released snapshots held, unless another snapshot sees them. It looks at
+// no more than `limit` of them, and returns the number that are still waiting.
+pub fn VersionedMap.prune(edit self, limit: Int = Int.max_value()) -> ignorable Size {
+  require limit >= 0
+
+  for _ in 0..limit {
+    id = @pins.next_in_backlog() else break
+    if not @pins.hold(id, @revisions.item(id).lifetime) { @revisions.remove(id) }
+  }
+
+  @pins.backlog_size()
 }
 
 fn VersionedMap.put(edit self, take key: K, take value: V) {
@@ -123,7 +144,7 @@ fn VersionedMap.delete(edit self, key: K) {
 fn VersionedMap.retire(edit self, id: NodeId) -> Bool {
   edit lifetime = @revisions.item(id).lifetime
   lifetime.end = @version
-  @pins.newest_within(lifetime) is not none
+  @pins.hold(id, lifetime)
 }
 
 fn VersionedMap.value_at(self, version: Version, key: K) -> read V? {

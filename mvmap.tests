@@ -137,3 +137,71 @@ test "a cursor is refused once its snapshot is released, however far it has got"
   expect cursor.next(map) fails :released
   expect map.scan(snapshot) fails :released
 }
+
+test "pruning frees the values between two pinned versions" {
+  var map = new_map(), snapshots = List<Snapshot>()
+  for n in 0..3 {
+    map.apply([:put("ant", n)])
+    snapshots.push(map.snapshot())
+  }
+
+  map.apply([:delete("ant")])
+  map.release(snapshots[1])
+  map.prune()
+  expect map.stored_count() == 2 and map.get("ant") is none
+  expect map.get_at(snapshots[0], "ant") == 0 and map.get_at(snapshots[2], "ant") == 2
+}
+
+test "an old value stays until the last snapshot that sees it is released" {
+  var map = new_map()
+  map.apply([:put("ant", 1)])
+  snapshots = [map.snapshot(), map.snapshot()]
+  map.apply([:put("ant", 2)])
+
+  first = each(0, 1)
+  map.release(snapshots[first])
+  map.prune()
+  expect map.get_at(snapshots[1 - first], "ant") == 1
+
+  map.release(snapshots[1 - first])
+  map.prune()
+  expect map.stored_count() == 1
+}
+
+test "a cursor goes on after its neighbors have been pruned and their nodes reused" {
+  var map = new_map()
+  map.apply([:put("a", 1), :put("b", 2), :put("c", 3), :put("d", 4)])
+  older = map.snapshot()
+  map.apply([:delete("a"), :delete("c")])
+  snapshot = map.snapshot()
+  var cursor = map.scan(snapshot)
+  expect cursor.next(map)?.key == "b"
+
+  map.release(older)
+  map.apply([:delete("b")])
+  map.prune()
+  map.apply([:put("x", 9), :put("y", 9), :put("z", 9)])
+  expect rest(cursor, map) == "d=4"
+}
+
+test "pruning stops at its limit, and has nothing to do for a snapshot that's still pinned" {
+  var map = new_map()
+  map.apply(List.filled_by(10, n => :put("{n}", n)))
+  snapshot = map.snapshot()
+  map.apply(List.filled_by(10, n => :delete("{n}")))
+  expect map.prune(0) == 0
+
+  map.release(snapshot)
+  expect map.prune(3) == 7 and map.stored_count() == 7
+  expect map.prune() == 0 and map.stored_count() == 0
+}
+
+test "memory stays bounded for a caller who never prunes" {
+  var map = new_map()
+  for tick in 0..100 {
+    snapshot = map.snapshot()
+    map.apply(List.filled_by(10, n => :put("{n}", tick)))
+    map.release(snapshot)
+    expect map.stored_count() <= 20
+  }
+}

@@ -1,6 +1,11 @@
-// Keeps track of a map's snapshots: which versions are pinned, and which snapshots may be read.
+// Keeps track of a map's snapshots: which versions are pinned, which snapshots may be read, and
+// which old revisions each one holds back from pruning.
+//
+// An old revision is held by the newest snapshot that sees it, and moves to the backlog when that's
+// released. So pruning never has to look through revisions whose holder is still there.
 
 import sorted { SortedMap }
+import ./skip_list { NodeId }
 
 // A new map is at version 0, and each batch adds one.
 pub type Version = Int where it >= 0
@@ -35,7 +40,10 @@ fn Snapshot.pin(self) -> Pin { (@version, @serial) }
 
 pub type Pins {
   map_seed: i128,
-  live: SortedMap<Pin, ()> = SortedMap.new(),
+  // The snapshots that haven't been released, each with the revisions that it holds.
+  live: SortedMap<Pin, List<NodeId>> = SortedMap.new(),
+  // The old revisions whose holder has been released. An older snapshot may still see them.
+  backlog: List<NodeId> = [],
   // No serial number is used twice, so a released snapshot can't be mistaken for a later one.
   next_serial: Int = 0,
 }
@@ -47,7 +55,7 @@ pub fn Pins.count(self) -> Size { @live.size }
 pub fn Pins.add(edit self, version: Version) -> Snapshot {
   snapshot = Snapshot { version, serial: @next_serial, map_seed: @map_seed }
   @next_serial += 1
-  _ = @live.put(snapshot.pin(), ())
+  _ = @live.put(snapshot.pin(), [])
   snapshot
 }
 
@@ -59,11 +67,24 @@ pub fn Pins.check(self, snapshot: Snapshot) fails Refusal {
 
 pub fn Pins.release(edit self, snapshot: Snapshot) fails Refusal {
   @check(snapshot)
-  _ = @live.remove(snapshot.pin())
+  @backlog.append(@live.remove(snapshot.pin()) else panic("the snapshot was just checked"))
 }
 
+// Gives an old revision to the newest snapshot that sees it. Returns false if there's none.
+pub fn Pins.hold(edit self, id: NodeId, lifetime: Lifetime) -> Bool {
+  holder = @newest_within(lifetime) else return false
+  edit held = @live.get(holder) else panic("the pin was just found")
+  held.push(id)
+  true
+}
+
+pub fn Pins.backlog_size(self) -> Size { @backlog.size }
+
+// Takes a revision from the backlog. The caller has to either find it a new holder or remove it.
+pub fn Pins.next_in_backlog(edit self) -> NodeId? { @backlog.pop() }
+
 // Returns the newest pin on any version in a lifetime.
-pub fn Pins.newest_within(self, lifetime: Lifetime) -> Pin? {
+fn Pins.newest_within(self, lifetime: Lifetime) -> Pin? {
   newest = try @live.iter().less_than((lifetime.end, Int.min_value())).descending().first()
   if newest.key.0 >= lifetime.first { newest.key } else { none }
 }

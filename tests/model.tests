@@ -31,6 +31,8 @@ type Step =
   | look_up(u8, Int)
   | scan(u8, End, End)
   | advance(u8)
+  | prune(u8)
+  | prune_all
 
 // The map is in descending order, so that code which ignored the comparison would be caught.
 fn descending(a: Int, b: Int) -> Int { mvmap.natural_order(b, a) }
@@ -49,6 +51,8 @@ fn Trial.run(edit self, step: Step) {
     :look_up(pick, key) => if picked(@readers.size, pick) is some(at) { @look_up(at, key) }
     :scan(pick, low, high) => if picked(@readers.size, pick) is some(at) { @scan(at, low, high) }
     :advance(pick) => if picked(@scans.size, pick) is some(at) { _ = @advance(at) }
+    :prune(limit) => @prune(limit)
+    :prune_all => @prune_all()
   }
 
   expect @map.size == @present.size and @map.version == @batch_count
@@ -139,6 +143,22 @@ fn Trial.advance(edit self, at: Size) -> Bool {
   expected is not none
 }
 
+fn Trial.prune(edit self, limit: Size) {
+  waiting = @map.prune(0)
+  expect @map.prune(limit) == max(waiting - limit, 0)
+}
+
+// Checks that a full pruning leaves just the values that someone can see.
+fn Trial.prune_all(edit self) {
+  var visible = Set.of(@present.values())
+  for reader in @readers {
+    if not reader.is_released { visible.extend(reader.contents.values()) }
+  }
+
+  expect @map.prune() == 0
+  expect @map.stored_count() == visible.size
+}
+
 // Reads all that can still be read.
 fn Trial.read_everything(edit self) {
   @run(:snapshot)
@@ -154,10 +174,18 @@ fn Trial.read_everything(edit self) {
   @scans.clear()
 }
 
+fn Trial.finish(edit self) {
+  @read_everything()
+  @prune_all()
+  @read_everything()
+  for at in 0..@readers.size { @release(at) }
+  @prune_all()
+}
+
 test "it agrees with whole copies" (seed: Int, steps: List<Step>) {
   var trial = Trial.new(seed)
   for step in steps { trial.run(step) }
-  trial.read_everything()
+  trial.finish()
 }
 
 fn random_end(edit rng: random.Rng, key_count: Int) -> End {
@@ -176,12 +204,14 @@ fn random_write(edit rng: random.Rng, key_count: Int) -> Write {
 
 fn random_step(edit rng: random.Rng, key_count: Int) -> Step {
   pick = u8(rng.below(8))
-  match rng.below(16) {
+  match rng.below(18) {
     0..=3 => :apply(List.filled_by(rng.below(12), _ => random_write(edit rng, key_count)))
     4 => :snapshot
     5 => :release(pick)
     6..=7 => :look_up(pick, rng.below(key_count))
     8 => :scan(pick, random_end(edit rng, key_count), random_end(edit rng, key_count))
+    9 => :prune(pick)
+    10 => :prune_all
     else => :advance(pick)
   }
 }
@@ -192,5 +222,5 @@ test "it agrees with whole copies over a long run" (seed: Int) {
   var trial = Trial.new(seed), rng = random.stream(seed, 1)
   key_count = 2 << rng.below(8)
   for _ in 0..600 { trial.run(random_step(edit rng, key_count)) }
-  trial.read_everything()
+  trial.finish()
 }
