@@ -1,0 +1,98 @@
+// Runs a million keys, and then a hundred thousand snapshots of one key, through the built package.
+// It checks every answer, and prints the time that each part takes.
+
+import mvmap { VersionedMap, natural_order }
+
+type Numbers = VersionedMap<Int, Int>
+
+const key_count = 1_000_000
+const batch_size = 100
+const snapshot_count = 100_000
+
+data WrongAnswer { part: Text }
+
+fn timed(part: Str, count: Int, is_right: fn() -> Bool fails mvmap.Refusal | mvmap.Full) {
+  start = Clock.monotonic()
+  if not is_right() { fail WrongAnswer { part } }
+  nanoseconds = (Clock.monotonic() - start).micros() * 1000 / count
+  Console.print("{part.pad_end(40)} {"{nanoseconds}".pad_start(6)} ns each")
+}
+
+// Visits every key once as n goes from 0 to key_count, since the factor is prime.
+fn scattered(n: Int) -> Int { n * 618_031 % key_count }
+
+fn write_all(edit map: Numbers, change: fn(Int) -> mvmap.Change<Int, Int>) {
+  for start in 0..key_count by batch_size {
+    map.apply(List.filled_by(batch_size, n => change(start + n)))
+  }
+}
+
+// Whether the snapshot has every key, with its own number as its value.
+fn has_first_values(map: Numbers, snapshot: mvmap.Snapshot) -> Bool {
+  var cursor = map.scan(snapshot), expected = 0
+  while cursor.next(map) is some(entry) {
+    if entry.key != expected or entry.value != expected { return false }
+    expected += 1
+  }
+
+  expected == key_count
+}
+
+fn many_keys(order: Str, key_at: fn(Int) -> Int) {
+  Console.print("{key_count.with_commas()} keys in {order} order")
+  var map = Numbers.new(natural_order, seed: 1)
+  timed("  put a new key", key_count, () => {
+    write_all(edit map, n => :put(key_at(n), key_at(n)))
+    map.size == key_count
+  })
+
+  timed("  get", key_count, () => every n in 0..key_count { map.get(key_at(n)) == key_at(n) })
+
+  snapshot = map.snapshot()
+  timed("  scan", key_count, () => has_first_values(map, snapshot))
+  timed("  put over a pinned value", key_count, () => {
+    write_all(edit map, n => :put(key_at(n), -1))
+    map.stored_count() == 2 * key_count
+  })
+
+  timed("  scan past newer values", key_count, () => has_first_values(map, snapshot))
+
+  map.release(snapshot)
+  timed("  prune", key_count, () => map.prune() == 0 and map.stored_count() == key_count)
+  timed("  delete", key_count, () => {
+    write_all(edit map, n => :delete(key_at(n)))
+    map.stored_count() == 0
+  })
+}
+
+fn many_snapshots() {
+  Console.print("{snapshot_count.with_commas()} snapshots of one key")
+  var map = Numbers.new(natural_order, seed: 2), snapshots = List<mvmap.Snapshot>()
+  timed("  put and pin", snapshot_count, () => {
+    for n in 0..snapshot_count {
+      map.apply([:put(0, n)])
+      snapshots.push(map.snapshot())
+    }
+
+    map.stored_count() == snapshot_count
+  })
+
+  timed("  get at a snapshot", snapshot_count, () => {
+    every n, snapshot in snapshots { map.get_at(snapshot, 0) == n }
+  })
+
+  timed("  release and prune", snapshot_count, () => {
+    for snapshot in snapshots {
+      map.release(snapshot)
+      map.prune()
+    }
+
+    map.stored_count() == 1
+  })
+}
+
+fn main() {
+  many_keys("ascending", n => n)
+  many_keys("scattered", scattered)
+  many_snapshots()
+}
