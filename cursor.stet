@@ -23,6 +23,10 @@ pub fn VersionedMap.scan(
   take low: Bound<K> = :unbounded,
   take high: Bound<K> = :unbounded,
 ) -> Cursor<K> fails Refusal {
+  claim succeeds == @is_live(snapshot)
+  claim if @is_released(snapshot) { fails :released }
+  claim if succeeds { result.snapshot == snapshot }
+
   @pins.check(snapshot)
   Cursor { snapshot, position: :starting_at(low), high }
 }
@@ -31,6 +35,8 @@ pub fn VersionedMap.scan(
 pub fn Cursor.next<K: Owned, V: Owned>(edit self, map: VersionedMap<K, V>) -> Entry<K, V>?
     fails Refusal {
   from map
+  claim succeeds == map.is_live(@snapshot) and @snapshot == old @snapshot
+  claim if map.is_released(@snapshot) { fails :released }
 
   map.pins.check(@snapshot)
   var candidate = match @position {

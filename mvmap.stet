@@ -65,6 +65,8 @@ pub fn VersionedMap.get(self, key: K) -> read V? {
 // Returns the value that a key had when the snapshot was taken.
 pub fn VersionedMap.get_at(self, snapshot: Snapshot, key: K) -> read V? fails Refusal {
   from self
+  claim succeeds == @is_live(snapshot)
+  claim if @is_released(snapshot) { fails :released }
 
   @pins.check(snapshot)
   @value_at(snapshot.version, key)
@@ -72,11 +74,23 @@ pub fn VersionedMap.get_at(self, snapshot: Snapshot, key: K) -> read V? fails Re
 
 // Pins the present version. Release the snapshot when you've finished with it, or the map will keep
 // that version's values for good.
-pub fn VersionedMap.snapshot(edit self) -> Snapshot { @pins.add(@version) }
+pub fn VersionedMap.snapshot(edit self) -> Snapshot {
+  claim result.version == @version and @is_live(result)
+  claim not (old self).is_live(result) and not (old self).is_released(result)
+  claim @pins.keeps_snapshots(old @pins, result)
+
+  @pins.add(@version)
+}
 
 // Unpins a snapshot's version, and leaves the old values that it held for pruning. From then on,
 // the snapshot and its cursors are refused.
-pub fn VersionedMap.release(edit self, snapshot: Snapshot) fails Refusal { @pins.release(snapshot) }
+pub fn VersionedMap.release(edit self, snapshot: Snapshot) fails Refusal {
+  claim succeeds == (old self).is_live(snapshot)
+  claim if succeeds { @is_released(snapshot) } else { identical(self, old self) }
+  claim @pins.keeps_snapshots(old @pins, snapshot)
+
+  @pins.release(snapshot)
+}
 
 // The number of snapshots that haven't been released.
 pub fn VersionedMap.snapshot_count(self) -> Size { @pins.count() }
@@ -88,6 +102,8 @@ pub fn VersionedMap.stored_count(self) -> Size { @revisions.size }
 // might not fit is refused before anything is changed. Each batch also does a little pruning.
 pub fn VersionedMap.apply(edit self, take batch: List<Change<K, V>>) -> ignorable Version
     fails Full {
+  claim @pins.keeps_snapshots(old @pins, none)
+
   if batch.count(change => change is :put(_, _)) > @revisions.room() { fail Full {} }
 
   // This comes first, so that the batch can reuse the nodes.
@@ -95,6 +111,8 @@ pub fn VersionedMap.apply(edit self, take batch: List<Change<K, V>>) -> ignorabl
 
   @version += 1
   for change in take batch {
+    invariant @pins.keeps_snapshots(old @pins, none)
+
     match take change {
       :put(key, value) => @put(key, value)
       :delete(key) => @delete(key)
@@ -108,6 +126,7 @@ pub fn VersionedMap.apply(edit self, take batch: List<Change<K, V>>) -> ignorabl
 // no more than `limit` of them, and returns the number that are still waiting.
 pub fn VersionedMap.prune(edit self, limit: Int = Int.max_value()) -> ignorable Size {
   require limit >= 0
+  claim @pins.keeps_snapshots(old @pins, none)
 
   for _ in 0..limit {
     id = @pins.next_in_backlog() else break
@@ -118,6 +137,8 @@ pub fn VersionedMap.prune(edit self, limit: Int = Int.max_value()) -> ignorable 
 }
 
 fn VersionedMap.put(edit self, take key: K, take value: V) {
+  claim @pins.keeps_snapshots(old @pins, none)
+
   gap = @find_gap(@version, key)
   present = @revision_after(gap, @version, key)
   revision = Revision { key, value, lifetime: Lifetime { first: @version, end: open_end } }
@@ -134,6 +155,8 @@ fn VersionedMap.put(edit self, take key: K, take value: V) {
 }
 
 fn VersionedMap.delete(edit self, key: K) {
+  claim @pins.keeps_snapshots(old @pins, none)
+
   id = @revision_after(@find_gap(@version, key), @version, key) else return
   if not @retire(id) { @revisions.remove(id) }
   @size -= 1
@@ -167,4 +190,12 @@ fn VersionedMap.revision_after(self, gap: Gap, version: Version, key: K) -> Node
   id = try @revisions.after_gap(gap)
   revision = @revisions.item(id)
   if revision.lifetime.has(version) and @compare(revision.key, key) == 0 { id } else { none }
+}
+
+// The claims above are written in terms of these definitions, which are never compiled.
+
+pub spec fn VersionedMap.is_live(self, snapshot: Snapshot) -> Bool { @pins.is_live(snapshot) }
+
+pub spec fn VersionedMap.is_released(self, snapshot: Snapshot) -> Bool {
+  @pins.is_released(snapshot)
 }

@@ -47,12 +47,44 @@ pub type Pins {
   // No serial number is used twice, so a released snapshot can't be mistaken for a later one.
   next_serial: Int = 0,
 }
+  claim @live.is_valid()
+  claim every pin: Pin {
+    if @live.has(pin) { 0 <= pin.1 < @next_serial }
+  }
+  claim @next_serial >= 0
 
-pub fn Pins.new(map_seed: i128) -> Pins { Pins { map_seed } }
+pub spec fn Pins.is_live(self, snapshot: Snapshot) -> Bool {
+  snapshot.map_seed == @map_seed and @live.has((snapshot.version, snapshot.serial))
+}
+
+// Whether a snapshot's serial number has been used up, and it isn't live.
+pub spec fn Pins.is_released(self, snapshot: Snapshot) -> Bool {
+  snapshot.map_seed == @map_seed and snapshot.serial < @next_serial and not @is_live(snapshot)
+}
+
+// Whether every snapshot, other than the exception, is just as live or released as it was.
+pub spec fn Pins.keeps_snapshots(self, before: Pins, exception: Snapshot?) -> Bool {
+  every snapshot: Snapshot {
+    if exception != snapshot {
+      @is_live(snapshot) == before.is_live(snapshot)
+        and (@is_released(snapshot) or not before.is_released(snapshot))
+    }
+  }
+}
+
+pub fn Pins.new(map_seed: i128) -> Pins {
+  claim every snapshot: Snapshot { not result.is_live(snapshot) }
+
+  Pins { map_seed }
+}
 
 pub fn Pins.count(self) -> Size { @live.size }
 
 pub fn Pins.add(edit self, version: Version) -> Snapshot {
+  claim result.version == version and @is_live(result)
+  claim not (old self).is_live(result) and not (old self).is_released(result)
+  claim @keeps_snapshots(old self, result)
+
   snapshot = Snapshot { version, serial: @next_serial, map_seed: @map_seed }
   @next_serial += 1
   _ = @live.put(snapshot.pin(), [])
@@ -61,17 +93,30 @@ pub fn Pins.add(edit self, version: Version) -> Snapshot {
 
 // Fails unless the snapshot may be read.
 pub fn Pins.check(self, snapshot: Snapshot) fails Refusal {
+  claim succeeds == @is_live(snapshot)
+  claim if @is_released(snapshot) { fails :released }
+
   if snapshot.map_seed != @map_seed { fail :other_map }
   if not @live.has(snapshot.pin()) { fail :released }
 }
 
 pub fn Pins.release(edit self, snapshot: Snapshot) fails Refusal {
+  claim succeeds == (old self).is_live(snapshot)
+  claim if succeeds { @is_released(snapshot) } else { identical(self, old self) }
+  claim @keeps_snapshots(old self, snapshot)
+
   @check(snapshot)
   @backlog.append(@live.remove(snapshot.pin()) else panic("the snapshot was just checked"))
 }
 
 // Gives an old revision to the newest snapshot that sees it. Returns false if there's none.
 pub fn Pins.hold(edit self, id: NodeId, lifetime: Lifetime) -> Bool {
+  claim every snapshot: Snapshot {
+    if @is_live(snapshot) and lifetime.first <= snapshot.version < lifetime.end { result }
+  }
+
+  claim @keeps_snapshots(old self, none)
+
   holder = @newest_within(lifetime) else return false
   edit held = @live.get(holder) else panic("the pin was just found")
   held.push(id)
@@ -81,10 +126,19 @@ pub fn Pins.hold(edit self, id: NodeId, lifetime: Lifetime) -> Bool {
 pub fn Pins.backlog_size(self) -> Size { @backlog.size }
 
 // Takes a revision from the backlog. The caller has to either find it a new holder or remove it.
-pub fn Pins.next_in_backlog(edit self) -> NodeId? { @backlog.pop() }
+pub fn Pins.next_in_backlog(edit self) -> NodeId? {
+  claim @keeps_snapshots(old self, none)
+
+  @backlog.pop()
+}
 
 // Returns the newest pin on any version in a lifetime.
 fn Pins.newest_within(self, lifetime: Lifetime) -> Pin? {
+  claim if result is some(pin) { @live.has(pin) and lifetime.first <= pin.0 < lifetime.end }
+  claim every pin: Pin {
+    if @live.has(pin) and lifetime.first <= pin.0 < lifetime.end { result is not none }
+  }
+
   newest = try @live.iter().less_than((lifetime.end, Int.min_value())).descending().first()
   if newest.key.0 >= lifetime.first { newest.key } else { none }
 }
