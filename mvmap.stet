@@ -42,6 +42,9 @@ pub type VersionedMap<K: Owned, V: Owned> {
   // The number of keys in the present version.
   pub readonly size: Size,
 }
+  claim every snapshot: Snapshot {
+    if @pins.is_live(snapshot) { snapshot.version <= @version }
+  }
 
 // Compares keys by their type's own `<`.
 pub fn natural_order<K: Ordered>(a: K, b: K) -> Int {
@@ -78,6 +81,7 @@ pub fn VersionedMap.snapshot(edit self) -> Snapshot {
   claim result.version == @version and @is_live(result)
   claim not (old self).is_live(result) and not (old self).is_released(result)
   claim @pins.keeps_snapshots(old @pins, result)
+  claim identical(@revisions, old @revisions) and @version == old @version
 
   @pins.add(@version)
 }
@@ -88,6 +92,7 @@ pub fn VersionedMap.release(edit self, snapshot: Snapshot) fails Refusal {
   claim succeeds == (old self).is_live(snapshot)
   claim if succeeds { @is_released(snapshot) } else { identical(self, old self) }
   claim @pins.keeps_snapshots(old @pins, snapshot)
+  claim identical(@revisions, old @revisions) and @version == old @version
 
   @pins.release(snapshot)
 }
@@ -102,7 +107,11 @@ pub fn VersionedMap.stored_count(self) -> Size { @revisions.size }
 // might not fit is refused before anything is changed. Each batch also does a little pruning.
 pub fn VersionedMap.apply(edit self, take batch: List<Change<K, V>>) -> ignorable Version
     fails Full {
-  claim @pins.keeps_snapshots(old @pins, none)
+  claim fails == ((old batch).count(change => change is :put(_, _)) > old @revisions.room())
+  claim if succeeds { result == @version == old @version + 1 } else { identical(self, old self) }
+
+  // No earlier snapshot sees any part of the batch.
+  claim @keeps_pinned_versions(old self)
 
   if batch.count(change => change is :put(_, _)) > @revisions.room() { fail Full {} }
 
@@ -111,7 +120,7 @@ pub fn VersionedMap.apply(edit self, take batch: List<Change<K, V>>) -> ignorabl
 
   @version += 1
   for change in take batch {
-    invariant @pins.keeps_snapshots(old @pins, none)
+    invariant @keeps_pinned_versions(old self) and @is_present_unpinned()
 
     match take change {
       :put(key, value) => @put(key, value)
@@ -126,18 +135,24 @@ pub fn VersionedMap.apply(edit self, take batch: List<Change<K, V>>) -> ignorabl
 // no more than `limit` of them, and returns the number that are still waiting.
 pub fn VersionedMap.prune(edit self, limit: Int = Int.max_value()) -> ignorable Size {
   require limit >= 0
-  claim @pins.keeps_snapshots(old @pins, none)
+  claim @keeps_pinned_versions(old self)
+  claim @version == old @version and @size == old @size and @keeps_version(old self, @version)
 
   for _ in 0..limit {
+    invariant @keeps_pinned_versions(old self) and @keeps_version(old self, @version)
+
     id = @pins.next_in_backlog() else break
-    if not @pins.hold(id, @revisions.item(id).lifetime) { @revisions.remove(id) }
+    lifetime = @revisions.item(id).lifetime
+    if lifetime.has(@version) { panic("only old revisions are in the backlog") }
+    if not @pins.hold(id, lifetime) { @revisions.remove(id) }
   }
 
   @pins.backlog_size()
 }
 
 fn VersionedMap.put(edit self, take key: K, take value: V) {
-  claim @pins.keeps_snapshots(old @pins, none)
+  proved require @is_present_unpinned()
+  claim @keeps_pinned_versions(old self)
 
   gap = @find_gap(@version, key)
   present = @revision_after(gap, @version, key)
@@ -155,7 +170,8 @@ fn VersionedMap.put(edit self, take key: K, take value: V) {
 }
 
 fn VersionedMap.delete(edit self, key: K) {
-  claim @pins.keeps_snapshots(old @pins, none)
+  proved require @is_present_unpinned()
+  claim @keeps_pinned_versions(old self)
 
   id = @revision_after(@find_gap(@version, key), @version, key) else return
   if not @retire(id) { @revisions.remove(id) }
@@ -187,6 +203,8 @@ fn VersionedMap.find_gap(self, version: Version, key: K) -> Gap {
 
 // Returns the revision that follows a gap, if it's this key's and the version sees it.
 fn VersionedMap.revision_after(self, gap: Gap, version: Version, key: K) -> NodeId? {
+  claim if result is some(id) { @sees(version, id) }
+
   id = try @revisions.after_gap(gap)
   revision = @revisions.item(id)
   if revision.lifetime.has(version) and @compare(revision.key, key) == 0 { id } else { none }
@@ -198,4 +216,37 @@ pub spec fn VersionedMap.is_live(self, snapshot: Snapshot) -> Bool { @pins.is_li
 
 pub spec fn VersionedMap.is_released(self, snapshot: Snapshot) -> Bool {
   @pins.is_released(snapshot)
+}
+
+// Whether a version sees the revision that's in this node.
+spec fn VersionedMap.sees(self, version: Int, id: NodeId) -> Bool {
+  @revisions.stored(id) is some(revision)
+    and revision.lifetime.first <= version < revision.lifetime.end
+}
+
+// Whether a version sees just the keys and values that it did before, each in the same node.
+pub spec fn VersionedMap.keeps_version(self, before: VersionedMap<K, V>, version: Int) -> Bool {
+  every id: NodeId {
+    @sees(version, id) == before.sees(version, id)
+      and if @sees(version, id) {
+        @revisions.stored(id) is some(now)
+          and before.revisions.stored(id) is some(earlier)
+          and identical(now.key, earlier.key)
+          and identical(now.value, earlier.value)
+      }
+  }
+}
+
+// Whether the same snapshots are live, and each sees what it did before.
+spec fn VersionedMap.keeps_pinned_versions(self, before: VersionedMap<K, V>) -> Bool {
+  @pins.keeps_snapshots(before.pins, none) and every snapshot: Snapshot {
+    if before.is_live(snapshot) { @keeps_version(before, snapshot.version) }
+  }
+}
+
+// This holds while a batch is making the present version.
+spec fn VersionedMap.is_present_unpinned(self) -> Bool {
+  every snapshot: Snapshot {
+    if @is_live(snapshot) { snapshot.version < @version }
+  }
 }

@@ -27,3 +27,16 @@ pub fn release_then_call(edit map: Numbers, snapshot: Snapshot, calls: [Call]) {
     make_call(edit map, call)
   }
 }
+
+// A snapshot sees the same keys and values, whatever is done to the map short of releasing it.
+pub fn call_while_pinned(edit map: Numbers, snapshot: Snapshot, calls: [Call]) {
+  proved require map.is_live(snapshot)
+  claim map.is_live(snapshot) and map.keeps_version(old map, snapshot.version)
+
+  for call in calls {
+    invariant map.is_live(snapshot) and map.keeps_version(old map, snapshot.version)
+
+    if call is :release(other) and other == snapshot { continue }
+    make_call(edit map, call)
+  }
+}

@@ -42,12 +42,31 @@ pub type SkipList<T: Owned> {
   heights: random.Rng,
   pub readonly size: Size,
 }
+  // So a new item never takes the place of one that's in use.
+  claim every id in @vacant { Int(id) < @nodes.size and @nodes[id].item is none }
+  claim every j in 0..@vacant.size {
+    every i in 0..j { @vacant[i] != @vacant[j] }
+  }
+
+// The item that has this id, if any does.
+pub spec fn SkipList.stored(self, id: NodeId) -> T? {
+  if Int(id) < @nodes.size { @nodes[id].item } else { none }
+}
+
+// Whether every item, other than the one with this id, is as it was.
+pub spec fn SkipList.changed_only(self, before: SkipList<T>, id: NodeId) -> Bool {
+  every other: NodeId {
+    other == id or identical(@stored(other), before.stored(other))
+  }
+}
 
 // A position between two items, as the last node before it on each level. It's only good until the
 // list's next insertion or removal.
 pub type Gap { before: [NodeId; max_height] }
 
 pub fn SkipList.new(seed: i128) -> SkipList<T> {
+  claim every id: NodeId { result.stored(id) is none }
+
   SkipList {
     nodes: [Node { item: none, height: max_height }],
     upper_links: List.filled(max_height - inline_levels, head),
@@ -97,6 +116,9 @@ pub fn SkipList.find_gap(self, is_before: fn(T) -> Bool) -> Gap {
 
 // Adds an item. Its id stays the same until it's removed, and may then be given to another.
 pub fn SkipList.insert(edit self, gap: Gap, take item: T) -> NodeId {
+  claim (old self).stored(result) is none and identical(@stored(result), some(old item))
+  claim @changed_only(old self, result)
+
   id = @vacant.pop() else @add_node()
   @nodes[id].item = item
   @size += 1
@@ -115,6 +137,7 @@ pub fn SkipList.insert(edit self, gap: Gap, take item: T) -> NodeId {
 // Drops an item, in expected constant time.
 pub fn SkipList.remove(edit self, id: NodeId) {
   require @nodes[id].item is not none
+  claim @stored(id) is none and @changed_only(old self, id)
 
   var previous = @nodes[id].back
   for level in reverse 0..Int(@nodes[id].height) {
