@@ -37,6 +37,9 @@ pub fn Cursor.next<K: Owned, V: Owned>(edit self, map: VersionedMap<K, V>) -> En
   from map
   claim succeeds == map.is_live(@snapshot) and @snapshot == old @snapshot
   claim if map.is_released(@snapshot) { fails :released }
+  claim if succeeds and result is some(entry) {
+    map.has_entry(@snapshot.version, entry.key, entry.value)
+  }
 
   map.pins.check(@snapshot)
   var candidate = match @position {

@@ -61,6 +61,7 @@ pub fn VersionedMap.new(take compare: fn(K, K) -> Int, seed: i128) -> VersionedM
 // Returns a key's value in the present version.
 pub fn VersionedMap.get(self, key: K) -> read V? {
   from self
+  claim if result is some(value) { @has_entry(@version, key, value) }
 
   @value_at(@version, key)
 }
@@ -70,6 +71,7 @@ pub fn VersionedMap.get_at(self, snapshot: Snapshot, key: K) -> read V? fails Re
   from self
   claim succeeds == @is_live(snapshot)
   claim if @is_released(snapshot) { fails :released }
+  claim if succeeds and result is some(value) { @has_entry(snapshot.version, key, value) }
 
   @pins.check(snapshot)
   @value_at(snapshot.version, key)
@@ -222,6 +224,16 @@ pub spec fn VersionedMap.is_released(self, snapshot: Snapshot) -> Bool {
 spec fn VersionedMap.sees(self, version: Int, id: NodeId) -> Bool {
   @revisions.stored(id) is some(revision)
     and revision.lifetime.first <= version < revision.lifetime.end
+}
+
+// Whether a version sees a revision that gives this key this value.
+pub spec fn VersionedMap.has_entry(self, version: Int, key: K, value: V) -> Bool {
+  any id: NodeId {
+    @sees(version, id)
+      and @revisions.stored(id) is some(revision)
+      and (identical(revision.key, key) or @compare(revision.key, key) == 0)
+      and identical(revision.value, value)
+  }
 }
 
 // Whether a version sees just the keys and values that it did before, each in the same node.
