@@ -205,3 +205,17 @@ test "memory stays bounded for a caller who never prunes" {
     expect map.stored_count() <= 20
   }
 }
+
+// Here most of the pruning is spent on handing values to older snapshots, and frees nothing.
+test "memory stays bounded when nested snapshots are released from the inside out" {
+  var map = new_map()
+  for round in 0..50 {
+    var snapshots = List.filled_by(8, _ => map.snapshot())
+    while snapshots.pop() is some(snapshot) {
+      map.apply(List.filled_by(5, n => :put("{snapshots.size}.{n}", round)))
+      map.release(snapshot)
+    }
+
+    expect map.stored_count() <= 3 * map.size
+  }
+}

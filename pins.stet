@@ -42,8 +42,9 @@ pub type Pins {
   map_seed: i128,
   // The snapshots that haven't been released, each with the revisions that it holds.
   live: SortedMap<Pin, List<NodeId>> = SortedMap.new(),
-  // The old revisions whose holder has been released. An older snapshot may still see them.
-  backlog: List<NodeId> = [],
+  // The old revisions whose holder has been released. An older snapshot may still see them. They're
+  // taken in turn, or those that keep coming back could hold up the rest for good.
+  backlog: Deque<NodeId> = Deque(),
   // No serial number is used twice, so a released snapshot can't be mistaken for a later one.
   next_serial: Int = 0,
 }
@@ -106,7 +107,8 @@ pub fn Pins.release(edit self, snapshot: Snapshot) fails Refusal {
   claim @keeps_snapshots(old self, snapshot)
 
   @check(snapshot)
-  @backlog.append(@live.remove(snapshot.pin()) else panic("the snapshot was just checked"))
+  held = @live.remove(snapshot.pin()) else panic("the snapshot was just checked")
+  for id in held { @backlog.push_back(id) }
 }
 
 // Gives an old revision to the newest snapshot that sees it. Returns false if there's none.
@@ -129,7 +131,7 @@ pub fn Pins.backlog_size(self) -> Size { @backlog.size }
 pub fn Pins.next_in_backlog(edit self) -> NodeId? {
   claim @keeps_snapshots(old self, none)
 
-  @backlog.pop()
+  @backlog.pop_front()
 }
 
 // Returns the newest pin on any version in a lifetime.
