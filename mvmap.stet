@@ -48,6 +48,8 @@ pub type VersionedMap<K: Owned, V: Owned> {
 
 // Compares keys by their type's own `<`.
 pub fn natural_order<K: Ordered>(a: K, b: K) -> Int {
+  claim (result < 0) == (a < b) and (result == 0) == (a == b)
+
   if a < b { -1 } else if a == b { 0 } else { 1 }
 }
 
@@ -109,7 +111,9 @@ pub fn VersionedMap.stored_count(self) -> Size { @revisions.size }
 // might not fit is refused before anything is changed. Each batch also does a little pruning.
 pub fn VersionedMap.apply(edit self, take batch: List<Change<K, V>>) -> ignorable Version
     fails Full {
-  claim fails == ((old batch).count(change => change is :put(_, _)) > old @revisions.room())
+  spec put_count = (old batch).count(change => change is :put(_, _))
+
+  claim fails == ((old self).stored_count() + put_count >= 1 << 32)
   claim if succeeds { result == @version == old @version + 1 } else { identical(self, old self) }
 
   // No earlier snapshot sees any part of the batch.
@@ -139,8 +143,10 @@ pub fn VersionedMap.prune(edit self, limit: Int = Int.max_value()) -> ignorable 
   require limit >= 0
   claim @keeps_pinned_versions(old self)
   claim @version == old @version and @size == old @size and @keeps_version(old self, @version)
+  claim result == @pins.backlog_size() == max((old @pins).backlog_size() - limit, 0)
 
-  for _ in 0..limit {
+  for done in 0..limit {
+    invariant @pins.backlog_size() == (old @pins).backlog_size() - done
     invariant @keeps_pinned_versions(old self) and @keeps_version(old self, @version)
 
     id = @pins.next_in_backlog() else break

@@ -117,6 +117,10 @@ pub fn Pins.hold(edit self, id: NodeId, lifetime: Lifetime) -> Bool {
     if @is_live(snapshot) and lifetime.first <= snapshot.version < lifetime.end { result }
   }
 
+  claim if result {
+    any pin: Pin { @live.has(pin) and lifetime.first <= pin.0 < lifetime.end }
+  }
+
   claim @keeps_snapshots(old self, none)
 
   holder = @newest_within(lifetime) else return false
