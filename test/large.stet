@@ -41,12 +41,23 @@ fn has_first_values(map: Numbers, snapshot: mvmap.Snapshot) -> Bool {
 fn many_keys(order: Str, key_at: fn(Int) -> Int) {
   Console.print("{key_count.with_commas()} keys in {order} order")
   var map = Numbers.new(natural_order, seed: 1)
+  empty = map.snapshot()
   timed("  put a new key", key_count, () => {
     write_all(edit map, n => :put(key_at(n), key_at(n)))
     map.size == key_count
   })
 
   timed("  get", key_count, () => every n in 0..key_count { map.get(key_at(n)) == key_at(n) })
+
+  // This would take many minutes if a scan went on looking for a visible key beyond its range.
+  timed("  scan a range that has nothing visible", key_count / 10, () => {
+    for n in 0..key_count / 10 {
+      var cursor = map.scan(empty, :inclusive(key_at(n)), :exclusive(key_at(n) + 10))
+      if cursor.next(map) is not none { return false }
+    }
+
+    true
+  })
 
   snapshot = map.snapshot()
   timed("  scan", key_count, () => has_first_values(map, snapshot))
