@@ -10,3 +10,10 @@
 4. Once I release a snapshot, reading it is refused for good, and everyone else's snapshots stay as they were.
 5. Finding a key takes expected logarithmic time, however many versions of it are kept.
 6. Once pruning has caught up, the map keeps nothing that neither the present nor a snapshot can see.
+
+## Other rules that a user would notice
+- An empty batch makes a version too, and deleting a key that isn't there is no error.
+- When a put's key compares equal to a stored one but is spelled differently, the new version has the put's spelling.
+- A scan whose low bound comes after its high bound yields nothing. The bounds follow the map's comparison.
+- A cursor that has reached its end keeps returning none, until its snapshot is released. Then it's refused like any other.
+- A negative limit for `prune` is the caller's bug, and panics.

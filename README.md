@@ -1,3 +1,75 @@
 # mvmap
+An ordered map that remembers its past, so that a long scan can go on between writes. Each batch of puts and deletes makes one new version. A snapshot pins a version, and its lookups and cursors see just that version, whatever is written or pruned meanwhile. It suits a storage engine's in-memory table, or a simulation that reports on one tick while it computes later ones.
 
-An ordered map that remembers its past, for programs written in Stet. SPEC.md says what it's to do.
+Add it to a Stet project with `stet add PATH/TO/THIS/FOLDER local/mvmap`. It uses no ports.
+
+```stet
+import local/mvmap { VersionedMap, natural_order }
+
+fn main() {
+  var stock = VersionedMap<Text, Int>.new(natural_order, seed: Random.bytes(8).load_le64(0))
+  stock.apply([:put("bolts", 40), :put("nuts", 25), :put("washers", 9)])
+
+  snapshot = stock.snapshot()
+  var cursor = stock.scan(snapshot, low: :inclusive("bolts"), high: :exclusive("washers"))
+  while cursor.next(stock) is some(entry) {
+    Console.print("{entry.key}: {entry.value}")  // Prints "bolts: 40", and then "nuts: 25".
+    stock.apply([:delete("nuts"), :put("clips", 7)])
+  }
+
+  stock.release(snapshot)
+  stock.prune()
+}
+```
+
+demo/main.stet is a longer example.
+
+| Call | What it does |
+|-|-|
+| `VersionedMap<K, V>.new(compare, seed)` | Makes an empty map, at version 0. |
+| `apply(batch)` | Makes a list of `:put(key, value)` and `:delete(key)` changes, in order, as one new version, and returns its number. |
+| `get(key)` | Returns a key's present value, or none. |
+| `snapshot()` | Pins the present version. |
+| `get_at(snapshot, key)` | Returns the value that a key had in that version, or none. |
+| `scan(snapshot, low, high)` | Returns a cursor. Each bound is `:inclusive(key)`, `:exclusive(key)` or, by default, `:unbounded`. |
+| `cursor.next(map)` | Returns the next `key` and `value` in order, or none at the end. |
+| `release(snapshot)` | Unpins it. After that, reading it, stepping its cursors or releasing it again fails with `:released`. |
+| `prune(limit)` | Looks at up to `limit` of the old values that released snapshots held, or all of them by default. It frees those that nobody sees, and returns the number still waiting. |
+| `version`, `size` | The present version, and its number of keys. |
+| `snapshot_count()`, `stored_count()` | The snapshots that are still pinned, and the values in memory, including old ones. |
+
+- **Keys and values** can be of any types that own their data. They're never copied: reads borrow them from the map.
+- **The comparison** is a named function that returns a negative number, 0 or a positive number. It has to be a total order. `natural_order` uses the type's own `<`, which isn't one for a NaN.
+- **Give each map its own seed.** It sets the skip list's heights, and it's how a map refuses another's snapshots and cursors, with `:other_map`. Maps with the same seed, such as a map and its copy, can't tell, and mixing theirs up may give wrong answers or panic.
+- **Release each snapshot,** since dropping one doesn't. Snapshots and cursors are plain values. A copy of a cursor goes on by itself, and a copy of a snapshot is the same snapshot.
+- **A map holds up to 2^32 - 1 values,** including old ones. A batch with more puts than there's room left fails with `Full`, and changes nothing.
+
+## Pruning
+A value that's overwritten or deleted is freed at once if no snapshot sees it. Otherwise the newest snapshot that sees it holds it. When that's released, the value waits for pruning, which frees it or hands it to an older snapshot that still sees it. So one long-lived snapshot keeps only its own version, and adds no work to pruning until it's released.
+
+Each batch prunes up to two waiting values for each of its changes, so you needn't call `prune` while writes keep coming. Call it to free them sooner, with a limit if the pause matters. The map reuses freed nodes, but doesn't shrink its list of them.
+
+## Speed
+Each stored value is a node of one skip list, sorted by key and then from newest to oldest. A lookup, a change and a cursor's first step take expected logarithmic time in the number of stored values. A cursor also steps over the stored values in its range that its snapshot doesn't see.
+
+test/large.stet prints these times, here in nanoseconds on one machine, for a million Int keys with Int values. Each value takes about 64 bytes. Scattered keys are slower because they miss the cache.
+
+| | Ascending keys | Scattered keys |
+|-|-:|-:|
+| Put a new key | 160 | 1,100 |
+| Put over a pinned value | 210 | 2,000 |
+| Get | 170 | 1,600 |
+| Step a cursor | 12 | 130 |
+| Prune a value | 40 | 150 |
+
+## What's proved
+- No batch, pruning, new snapshot or release of another snapshot adds to, removes from or changes the stored keys and values that a pinned snapshot sees. So it sees no part of a later batch.
+- Pruning doesn't change the stored keys and values that the present sees either. That rests on a check at run time, for each value that it looks at.
+- Whatever a lookup or a cursor returns is a stored entry that its version sees.
+- A snapshot can be read exactly while it's pinned. Once it's released it's refused for good, and releasing it unpins no other.
+- A batch either adds exactly one to the version, or is refused for lack of room and changes nothing.
+
+The proofs are checked for maps from Int or Text to Int, in their natural order. They're about calls that return, and don't rule out a panic.
+
+## What's only tested
+The proofs say nothing about the skip list's links. So it's only tested that a lookup finds every key that's there, that a cursor yields its whole range once and in order, that all of a batch's changes take effect, and that a full pruning leaves only what someone can see. tests/model.tests checks those against a plain version that copies the whole map for each snapshot. Other tests check the links on every level, the number of comparisons in a search, and that memory stays bounded without calls to `prune`.
