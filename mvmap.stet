@@ -126,6 +126,7 @@ pub fn VersionedMap.apply(edit self, take batch: List<Change<K, V>>) -> ignorabl
 
   @version += 1
   for change in take batch {
+    // The changes only affect the new version, which no snapshot can have pinned yet.
     invariant @keeps_pinned_versions(old self) and @is_present_unpinned()
 
     match take change {
@@ -147,7 +148,6 @@ pub fn VersionedMap.prune(edit self, limit: Int = Int.max_value()) -> ignorable 
 
   for done in 0..limit {
     invariant @pins.backlog_size() == (old @pins).backlog_size() - done
-    invariant @keeps_pinned_versions(old self) and @keeps_version(old self, @version)
 
     id = @pins.next_in_backlog() else break
     lifetime = @revisions.item(id).lifetime

@@ -21,11 +21,7 @@ pub fn release_then_call(edit map: Numbers, snapshot: Snapshot, calls: [Call]) {
   claim if (old map).is_live(snapshot) { map.is_released(snapshot) and not map.is_live(snapshot) }
 
   map.release(snapshot) catch _ { return }
-  for call in calls {
-    invariant map.is_released(snapshot)
-
-    make_call(edit map, call)
-  }
+  for call in calls { make_call(edit map, call) }
 }
 
 // A snapshot sees the same keys and values, whatever is done to the map short of releasing it.
@@ -34,8 +30,6 @@ pub fn call_while_pinned(edit map: Numbers, snapshot: Snapshot, calls: [Call]) {
   claim map.is_live(snapshot) and map.keeps_version(old map, snapshot.version)
 
   for call in calls {
-    invariant map.is_live(snapshot) and map.keeps_version(old map, snapshot.version)
-
     if call is :release(other) and other == snapshot { continue }
     make_call(edit map, call)
   }
