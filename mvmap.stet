@@ -204,7 +204,7 @@ fn VersionedMap.value_at(self, version: Version, key: K) -> read V? {
 // newest one that isn't from a later version.
 fn VersionedMap.find_gap(self, version: Version, key: K) -> Gap {
   @revisions.find_gap(revision => {
-    order = @compare(revision.key, key)
+    order = @order(revision.key, key)
     order < 0 or (order == 0 and revision.lifetime.first > version)
   })
 }
@@ -215,8 +215,11 @@ fn VersionedMap.revision_after(self, gap: Gap, version: Version, key: K) -> Node
 
   id = try @revisions.after_gap(gap)
   revision = @revisions.item(id)
-  if revision.lifetime.has(version) and @compare(revision.key, key) == 0 { id } else { none }
+  if revision.lifetime.has(version) and @order(revision.key, key) == 0 { id } else { none }
 }
+
+// Every comparison goes through here, which lets tests count them.
+fn VersionedMap.order(self, a: K, b: K) -> Int { @compare(a, b) }
 
 // The claims above are written in terms of these definitions, which are never compiled.
 

@@ -219,3 +219,42 @@ test "memory stays bounded when nested snapshots are released from the inside ou
     expect map.stored_count() <= 3 * map.size
   }
 }
+
+type Search = get | get_at | scan | put | delete
+
+// Searches for each key once for each snapshot, where snapshot n gives every key the value n.
+fn search_all(edit map: VersionedMap<Int, Int>, search: Search, snapshots: [Snapshot], limit: Int) {
+  // Counting links too catches a walk through a key's versions that compares no keys.
+  tested claim VersionedMap.order.calls.size <= limit and SkipList.link.calls.size <= 2 * limit
+
+  key_count = map.size
+  for n, snapshot in snapshots {
+    for key in 0..key_count {
+      match search {
+        :get => expect map.get(key) == snapshots.size - 1
+        :get_at => expect map.get_at(snapshot, key) == n
+        :scan => {
+          var cursor = map.scan(snapshots[snapshots.size - 1], low: :exclusive(key - 1))
+          expect cursor.next(map)?.key == key
+        }
+        :put => map.apply([:put(key, -1)])
+        :delete => map.apply([:delete(key)])
+      }
+    }
+  }
+}
+
+// Theory gives about 1.5 * log2(values) comparisons for a search. Stepping through a key's versions
+// would take hundreds, from either end.
+test "finding a key takes a logarithmic number of comparisons, however many versions are kept" {
+  bits = 10
+  key_count = each(1, 4, 256)
+  var map = VersionedMap<Int, Int>.new(natural_order, seed: each(0..2))
+  snapshots = List.filled_by((1 << bits) / key_count, n => {
+    map.apply(List.filled_by(key_count, key => :put(key, n)))
+    map.snapshot()
+  })
+
+  expect map.stored_count() == 1 << bits
+  search_all(edit map, each(Search.all), snapshots, limit: (1 << bits) * 2 * bits)
+}
