@@ -41,10 +41,13 @@ pub type VersionedMap<K: Owned, V: Owned> {
   pub readonly version: Version,
   // The number of keys in the present version.
   pub readonly size: Size,
+  // The most values that it can store. Only tests lower this, to get to Full.
+  capacity: Size = skip_list.max_items,
 }
   claim every snapshot: Snapshot {
     if @pins.is_live(snapshot) { snapshot.version <= @version }
   }
+  claim every pub method { @capacity == old @capacity }
 
 // Compares keys by their type's own `<`.
 pub fn natural_order<K: Ordered>(a: K, b: K) -> Int {
@@ -57,6 +60,8 @@ pub fn natural_order<K: Ordered>(a: K, b: K) -> Int {
 // they're the same key, and it has to be a total order. Give each map its own seed, which is
 // how it knows its own snapshots, and keep it from anyone who might choose keys to slow it down.
 pub fn VersionedMap.new(take compare: fn(K, K) -> Int, seed: i128) -> VersionedMap<K, V> {
+  claim result.capacity == (1 << 32) - 1
+
   VersionedMap { compare, revisions: SkipList.new(seed), pins: Pins.new(seed), version: 0, size: 0 }
 }
 
@@ -113,13 +118,13 @@ pub fn VersionedMap.apply(edit self, take batch: List<Change<K, V>>) -> ignorabl
     fails Full {
   spec put_count = (old batch).count(change => change is :put(_, _))
 
-  claim fails == ((old self).stored_count() + put_count >= 1 << 32)
+  claim fails == ((old self).stored_count() + put_count > @capacity)
   claim if succeeds { result == @version == old @version + 1 } else { identical(self, old self) }
 
   // No earlier snapshot sees any part of the batch.
   claim @keeps_pinned_versions(old self)
 
-  if batch.count(change => change is :put(_, _)) > @revisions.room() { fail Full {} }
+  if batch.count(change => change is :put(_, _)) > @capacity - @stored_count() { fail Full {} }
 
   // This comes first, so that the batch can reuse the nodes.
   @prune(pruning_per_change * batch.size)

@@ -220,6 +220,51 @@ test "memory stays bounded when nested snapshots are released from the inside ou
   }
 }
 
+// The real capacity would take hundreds of gigabytes to reach.
+fn small_map(capacity: Size) -> VersionedMap<Text, Int> { VersionedMap { ..new_map(), capacity } }
+
+test "a batch that just fits is made, and one with another put is refused whole" {
+  var map = small_map(3)
+  map.apply([:put("ant", 1)])
+  expect map.apply([:delete("ant"), :put("bee", 2), :put("cat", 3), :put("dog", 4)]) fails Full {}
+  expect map.version == 1 and map.size == 1 and map.get("ant") == 1 and map.get("bee") is none
+
+  expect map.apply([:put("bee", 2), :put("cat", 3)]) == 2
+  expect map.apply([:put("dog", 4)]) fails Full {}
+  snapshot = map.snapshot()
+  expect rest(map.scan(snapshot), map) == "ant=1 bee=2 cat=3"
+}
+
+test "a full map still takes deletes, which make room" {
+  var map = small_map(2)
+  map.apply([:put("ant", 1), :put("bee", 2)])
+  expect map.apply([:put("ant", 3)]) fails Full {}
+  map.apply([:delete("bee")])
+  map.apply([:put("ant", 3)])
+  expect map.get("ant") == 3
+}
+
+test "old values take up room until they're pruned, and a refused batch prunes none" {
+  var map = small_map(2)
+  map.apply([:put("ant", 1)])
+  snapshot = map.snapshot()
+  map.apply([:put("ant", 2)])
+  expect map.apply([:put("bee", 3)]) fails Full {}
+  expect map.get_at(snapshot, "ant") == 1
+
+  map.release(snapshot)
+  expect map.apply([:put("bee", 3)]) fails Full {}
+  expect map.prune(0) == 1
+  map.prune()
+  expect map.apply([:put("bee", 3)]) == 3
+}
+
+test "each failure says what went wrong" {
+  expect "{Full {}}" == "the map has no room for this batch"
+  expect "{Refusal.released}" == "the snapshot has been released"
+  expect "{Refusal.other_map}" == "the snapshot belongs to another map"
+}
+
 type Search = get | get_at | scan | put | delete
 
 // Searches for each key once for each snapshot, where snapshot n gives every key the value n.

@@ -4,7 +4,7 @@
 import random
 
 // A NodeId has 32 bits, and the head takes one of its values.
-const max_items = (1 << 32) - 1
+pub const max_items = (1 << 32) - 1
 
 // Each level links a quarter of the nodes below it, so 16 levels are enough for that many.
 const max_height = 16
@@ -76,9 +76,6 @@ pub fn SkipList.new(seed: i128) -> SkipList<T> {
     size: 0,
   }
 }
-
-// The number of items that could still be added.
-pub fn SkipList.room(self) -> Int { max_items - @size }
 
 // An item may be changed in place, as long as it still belongs in the same position.
 pub fn SkipList.item(self, id: NodeId) -> edit T {
