@@ -8,8 +8,9 @@ pub module
 
 part cursor
 
+import ./nodes { NodeId }
 import ./pins { Lifetime, Pins }
-import ./skip_list { Gap, NodeId, SkipList }
+import ./skip_list { Gap, SkipList }
 
 pub type Version = pins.Version
 pub type Snapshot = pins.Snapshot
@@ -42,7 +43,7 @@ pub type VersionedMap<K: Owned, V: Owned> {
   // The number of keys in the present version.
   pub readonly size: Size,
   // The most values that it can store. Only tests lower this, to get to Full.
-  capacity: Size = skip_list.max_items,
+  capacity: Size = nodes.max_items,
 }
   claim every snapshot: Snapshot {
     if @pins.is_live(snapshot) { snapshot.version <= @version }

@@ -5,7 +5,7 @@
 // released. So pruning never has to look through revisions whose holder is still there.
 
 import sorted { SortedMap }
-import ./skip_list { NodeId }
+import ./nodes { NodeId }
 
 // A new map is at version 0, and each batch adds one.
 pub type Version = Int where it >= 0

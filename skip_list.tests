@@ -1,13 +1,16 @@
+import random
+import ./nodes { Level }
+
 fn add(edit list: SkipList<Int>, number: Int) -> NodeId {
   list.insert(list.find_gap(item => item < number), number)
 }
 
 // The nodes on one level, in the order that its links give.
 fn nodes_on(list: SkipList<Int>, level: Level) -> List<NodeId> {
-  var ids = List<NodeId>(), at = list.link(head, level)
+  var ids = List<NodeId>(), at = list.nodes.link(head, level)
   while at != head {
     ids.push(at)
-    at = list.link(at, level)
+    at = list.nodes.link(at, level)
   }
 
   ids
@@ -17,13 +20,13 @@ fn nodes_on(list: SkipList<Int>, level: Level) -> List<NodeId> {
 fn expect_items(list: SkipList<Int>, items: [Int]) {
   ids = nodes_on(list, 0)
   expect ids.map(id => list.item(id)) == items and list.size == items.size
-  expect list.nodes.size == 1 + ids.size + list.vacant.size
+  expect nodes.used_count(list.nodes) == ids.size
   for level in 0..max_height {
     linked = nodes_on(list, level)
-    expect linked == ids.filter(id => list.nodes[id].height > level)
+    expect linked == ids.filter(id => list.nodes.height(id) > level)
     for at, id in linked {
-      if list.nodes[id].height == level + 1 {
-        expect list.nodes[id].back == if at == 0 { head } else { linked[at - 1] }
+      if list.nodes.height(id) == level + 1 {
+        expect list.nodes.back(id) == if at == 0 { head } else { linked[at - 1] }
       }
     }
   }
@@ -41,7 +44,7 @@ test "it agrees with a sorted list" (seed: Int, numbers: List<Int>, wanted: Int)
 test "a list that's tall enough to need upper links is linked on every level" {
   var list = SkipList<Int>.new(each(0..4))
   for n in 0..2000 { _ = add(edit list, n * 7919 % 2000) }
-  expect list.height > inline_levels + 1
+  expect list.height > nodes.inline_level_count() + 1
   expect_items(list, List.filled_by(2000, n => n))
 }
 
@@ -67,16 +70,7 @@ test "it stays linked while items come and go" (seed: Int) {
 test "a steady turnover of items needs no more nodes" {
   var list = SkipList<Int>.new(1)
   for n in 0..1000 { list.remove(add(edit list, n)) }
-  expect list.nodes.size == 2
-}
-
-test height_from {
-  0b1      => 1
-  0b10     => 1
-  0b100    => 2
-  0b1_0000 => 3
-  1 << 30  => 16
-  0        => 16
+  expect nodes.slot_count(list.nodes) == 2
 }
 
 // Theory gives about 1.5 * log2(size) tests. A list that lost its levels would take thousands.

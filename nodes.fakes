@@ -1,0 +1,8 @@
+// Lets the skip list's tests see how the storage is used.
+
+pub fn slot_count(nodes: Nodes<Int>) -> Size { nodes.slots.size }
+
+// The nodes that are neither the head nor waiting to be reused.
+pub fn used_count(nodes: Nodes<Int>) -> Int { nodes.slots.size - 1 - nodes.vacant.size }
+
+pub fn inline_level_count() -> Int { inline_levels }

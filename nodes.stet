@@ -1,0 +1,182 @@
+// The skip list's storage: nodes that live in one list, each with an item and a link on each of its
+// levels. What the links mean is up to the skip list.
+
+import random
+
+// A NodeId has 32 bits, and the head takes one of its values.
+pub const max_items = (1 << 32) - 1
+
+// Each level links a quarter of the nodes below it, so 16 levels are enough for that many.
+pub const max_height = 16
+
+// A node holds its lowest links itself, so that a search finds them in the same place as the item.
+// Only one node in 64 has more.
+const inline_levels = 3
+
+pub type NodeId = index of Nodes.slots
+pub type Level = Int where 0 <= it < max_height
+pub type Height = u8 where 1 <= it <= max_height
+
+// This node has no item, and reaches every level.
+pub const head = NodeId(0)
+
+type Node<T: Owned> {
+  // This is none while the node is vacant.
+  item: T?,
+  // A node keeps its height and its upper links when it's reused. The heights stay random, since
+  // they play no part in choosing which node that is.
+  height: Height,
+  links: [NodeId; inline_levels] = [head; inline_levels],
+  // Where the rest of this node's links start in upper_links.
+  upper_start: u32 = 0,
+  // The node before this one on its top level, which lets it be removed without a search.
+  back: NodeId = head,
+}
+
+pub type Nodes<T: Owned> {
+  slots: List<Node<T>>,
+  upper_links: List<NodeId>,
+  vacant: List<NodeId>,
+  heights: random.Rng,
+}
+  claim @slots.size > 0 and @slots[head].item is none and @slots[head].height == max_height
+  // So a new item never takes the place of one that's in use.
+  claim every id in @vacant { 0 < Int(id) < @slots.size and @slots[id].item is none }
+  claim every j in 0..@vacant.size {
+    every i in 0..j { @vacant[i] != @vacant[j] }
+  }
+  // No two nodes share an upper link.
+  claim every node in @slots { node.upper_end() <= @upper_links.size }
+  claim every j in 0..@slots.size {
+    every i in 0..j { @slots[i].upper_end() <= @slots[j].upper_start }
+  }
+
+pub fn Nodes.new(seed: i128) -> Nodes<T> {
+  claim every id: NodeId { result.stored(id) is none }
+  claim every level in 0..max_height { result.next(head, level) == head }
+
+  Nodes {
+    slots: [Node { item: none, height: max_height }],
+    upper_links: List.filled(max_height - inline_levels, head),
+    vacant: [],
+    heights: random.new(seed),
+  }
+}
+
+pub fn Nodes.item(self, id: NodeId) -> edit T {
+  @slots[id].item else panic("the node is in the list")
+}
+
+pub fn Nodes.height(self, id: NodeId) -> Height { @slots[id].height }
+
+pub fn Nodes.back(self, id: NodeId) -> NodeId { @slots[id].back }
+
+pub fn Nodes.link(self, id: NodeId, level: Level) -> NodeId {
+  claim if level < @levels(id) { result == @next(id, level) }
+
+  node = @slots[id]
+  if level < inline_levels { return node.links[level] }
+  @upper_links[Int(node.upper_start) + level - inline_levels]
+}
+
+// Makes one node follow another on a level.
+pub fn Nodes.join(edit self, id: NodeId, next: NodeId, level: Level) {
+  claim @has_same_nodes(old self)
+  claim if level < @levels(id) {
+    @next(id, level) == next and every other: NodeId {
+      every at in 0..max_height {
+        (other == id and at == level) or @next(other, at) == (old self).next(other, at)
+      }
+    }
+  }
+
+  claim every other: NodeId {
+    @previous(other)
+      == if other == next and @levels(next) == level + 1 { id } else { (old self).previous(other) }
+  }
+
+  if @slots[next].height == level + 1 { @slots[next].back = id }
+  if level < inline_levels {
+    @slots[id].links[level] = next
+  } else {
+    @upper_links[Int(@slots[id].upper_start) + level - inline_levels] = next
+  }
+}
+
+// Puts an item in a node that had none. That node's links are left for the caller to set.
+pub fn Nodes.add(edit self, take item: T) -> NodeId {
+  claim result != head and (old self).stored(result) is none
+  claim identical(@stored(result), some(old item))
+  claim @changed_only(old self, result)
+
+  id = @vacant.pop() else @add_slot()
+  @slots[id].item = item
+  id
+}
+
+// Drops a node's item, so that the node can be reused.
+pub fn Nodes.free(edit self, id: NodeId) {
+  require @slots[id].item is not none
+  claim @stored(id) is none and @changed_only(old self, id)
+
+  @slots[id].item = none
+  @vacant.push(id)
+}
+
+fn Nodes.add_slot(edit self) -> NodeId {
+  height = height_from(@heights.next())
+  @slots.push(Node { item: none, height, upper_start: u32(@upper_links.size) })
+  if height > inline_levels { @upper_links.grow_by(Int(height) - inline_levels, head) }
+  NodeId(@slots.size - 1)
+}
+
+// Each pair of zeros at the low end of the bits adds a level.
+fn height_from(random_bits: u64) -> Height {
+  u8(min(1 + Int(random_bits.trailing_zeros()) / 2, max_height))
+}
+
+// Claims describe the nodes by these definitions, which have a value for every id.
+
+// The item that has this id, if any does.
+pub spec fn Nodes.stored(self, id: NodeId) -> T? {
+  if Int(id) < @slots.size { @slots[id].item } else { none }
+}
+
+// A node's height, or 0 if there's no such node.
+pub spec fn Nodes.levels(self, id: NodeId) -> Int {
+  if Int(id) < @slots.size { Int(@slots[id].height) } else { 0 }
+}
+
+// A node's link on a level that it reaches.
+pub spec fn Nodes.next(self, id: NodeId, level: Int) -> NodeId {
+  if not 0 <= level < @levels(id) { return head }
+  node = @slots[id]
+  if level < inline_levels { return node.links[level] }
+  @upper_links.get(Int(node.upper_start) + level - inline_levels) else head
+}
+
+// A node's back link.
+pub spec fn Nodes.previous(self, id: NodeId) -> NodeId {
+  if Int(id) < @slots.size { @slots[id].back } else { head }
+}
+
+// Whether every node has the item and the height that it had.
+pub spec fn Nodes.has_same_nodes(self, before: Nodes<T>) -> Bool {
+  every id: NodeId {
+    identical(@stored(id), before.stored(id)) and @levels(id) == before.levels(id)
+  }
+}
+
+// Whether every node, other than the one with this id, is as it was.
+pub spec fn Nodes.changed_only(self, before: Nodes<T>, id: NodeId) -> Bool {
+  every other: NodeId {
+    if other != id {
+      identical(@stored(other), before.stored(other))
+        and @levels(other) == before.levels(other)
+        and @previous(other) == before.previous(other)
+        and every level in 0..max_height { @next(other, level) == before.next(other, level) }
+    }
+  }
+}
+
+spec fn Node.upper_end(self) -> Int { @upper_start + max(@height - inline_levels, 0) }
