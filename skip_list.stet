@@ -3,23 +3,30 @@
 
 import ./nodes { Height, NodeId, Nodes, head, max_height }
 
-// Every level is a ring that starts and ends with the head.
 pub type SkipList<T: Owned> {
   nodes: Nodes<T>,
   // The height of the tallest node that has been linked, which is where a search starts.
   height: Height,
   pub readonly size: Size,
+  // The head, and then the nodes that have items, in order. The claims tie the links to this.
+  order: ProofOnly<List<NodeId>>,
 }
-
-// The item that has this id, if any does.
-pub spec fn SkipList.stored(self, id: NodeId) -> T? { @nodes.stored(id) }
-
-// Whether every item, other than the one with this id, is as it was.
-pub spec fn SkipList.changed_only(self, before: SkipList<T>, id: NodeId) -> Bool {
-  every other: NodeId {
-    other == id or identical(@stored(other), before.stored(other))
+  claim @order.size == @size + 1 and @order[0] == head and is_distinct(@order)
+  claim every id: NodeId { (@rank(id) >= 0) == (id == head or @has(id)) }
+  // Every level is a ring that goes from the head through all the nodes that reach it, in order.
+  claim every id: NodeId {
+    every level in 0..max_height {
+      if @is_on(id, level) { @follows(id, @nodes.next(id, level), level) }
+    }
   }
-}
+  claim every id: NodeId {
+    if @has(id) {
+      top = @nodes.levels(id) - 1
+      top < @height
+        and @is_on(@nodes.previous(id), top)
+        and @nodes.next(@nodes.previous(id), top) == id
+    }
+  }
 
 // A position between two items, as the last node before it on each level. It's only good until the
 // list's next insertion or removal.
@@ -28,7 +35,7 @@ pub type Gap { before: [NodeId; max_height] }
 pub fn SkipList.new(seed: i128) -> SkipList<T> {
   claim every id: NodeId { result.stored(id) is none }
 
-  SkipList { nodes: Nodes.new(seed), height: 1, size: 0 }
+  SkipList { nodes: Nodes.new(seed), height: 1, size: 0, order: proof_only([head]) }
 }
 
 // An item may be changed in place, as long as it still belongs in the same position.
@@ -36,22 +43,45 @@ pub fn SkipList.item(self, id: NodeId) -> edit T { @nodes.item(id) }
 
 // Returns the node that follows this one, or none if it's the last.
 pub fn SkipList.after(self, id: NodeId) -> NodeId? {
+  claim if @rank(id) >= 0 { @is_first_after(@rank(id), result) }
+
   next = @nodes.link(id, 0)
   if next == head { none } else { next }
 }
 
 // Returns the node that follows a gap, or none if the gap is at the end.
-pub fn SkipList.after_gap(self, gap: Gap) -> NodeId? { @after(gap.before[0]) }
+pub fn SkipList.after_gap(self, gap: Gap) -> NodeId? {
+  claim if @is_gap(gap) { @is_first_after(@place(gap), result) }
+
+  @after(gap.before[0])
+}
 
 // Finds the gap that follows the items which pass the test. They must all come before the others.
 pub fn SkipList.find_gap(self, is_before: fn(T) -> Bool) -> Gap {
+  claim @is_gap(result)
+  claim if @stored(result.previous()) is some(item) { is_before(item) }
+  claim if @stored(@following(result)) is some(item) { not is_before(item) }
+
   var before = [head; max_height], at = head
 
   // The nearest node that's known to follow the gap, which needn't be tested again on lower levels.
   var limit = head
   for level in reverse 0..Int(@height) {
+    invariant @is_on(at, max(level - 1, 0)) and @is_on(limit, max(level - 1, 0))
+    invariant if @stored(at) is some(item) { is_before(item) }
+    invariant if @stored(limit) is some(item) { @rank(at) < @rank(limit) and not is_before(item) }
+    invariant every above in level..max_height { @is_last_up_to(@rank(at), before[above], above) }
+    invariant level == @height or (before[level] == at and @nodes.next(at, level) == limit)
+
     var next = @nodes.link(at, level)
     while next != limit and is_before(@item(next)) {
+      invariant @is_on(at, level) and next == @nodes.next(at, level)
+      invariant if @stored(at) is some(item) { is_before(item) }
+      invariant limit == head or @rank(at) < @rank(limit)
+      invariant every above in level + 1..max_height {
+        @is_last_up_to(@rank(at), before[above], above)
+      }
+
       at = next
       next = @nodes.link(at, level)
     }
@@ -65,33 +95,214 @@ pub fn SkipList.find_gap(self, is_before: fn(T) -> Bool) -> Gap {
 
 // Adds an item. Its id stays the same until it's removed, and may then be given to another.
 pub fn SkipList.insert(edit self, gap: Gap, take item: T) -> NodeId {
+  proved require @is_gap(gap)
   claim (old self).stored(result) is none and identical(@stored(result), some(old item))
   claim @changed_only(old self, result)
+  claim @rank(result) == (old self).place(gap) + 1
+  claim every id: NodeId {
+    was = (old self).rank(id)
+    id == result or @rank(id) == if was > (old self).place(gap) { was + 1 } else { was }
+  }
 
+  spec place = @place(gap)
   id = @nodes.add(item)
   @size += 1
 
   height = @nodes.height(id)
   @height = max(@height, height)
+  spec added = @nodes
   for level in 0..Int(height) {
+    invariant @nodes.has_same_nodes(added)
+    invariant is_spliced_in(@nodes, added, id, gap, level)
+
     previous = gap.before[level]
     @nodes.join(id, @nodes.link(previous, level), level)
     @nodes.join(previous, id, level)
   }
 
+  proof positions_after_insertion(@order, place + 1, id)
+  @order = proof_only(@order[..place + 1] + [id] + @order[place + 1..])
   id
 }
 
 // Drops an item, in expected constant time.
 pub fn SkipList.remove(edit self, id: NodeId) {
+  proved require @has(id)
   claim @stored(id) is none and @changed_only(old self, id)
+  claim every other: NodeId {
+    was = (old self).rank(other)
+    other == id or @rank(other) == if was > (old self).rank(id) { was - 1 } else { was }
+  }
 
+  spec was = self
   var previous = @nodes.back(id)
   for level in reverse 0..Int(@nodes.height(id)) {
-    while @nodes.link(previous, level) != id { previous = @nodes.link(previous, level) }
+    invariant @nodes.has_same_nodes(was.nodes)
+    invariant was.is_on(previous, max(level - 1, 0)) and was.rank(previous) < was.rank(id)
+    invariant is_spliced_out(@nodes, was, id, level)
+
+    while @nodes.link(previous, level) != id {
+      invariant was.is_on(previous, level) and was.rank(previous) < was.rank(id)
+
+      previous = @nodes.link(previous, level)
+    }
+
     @nodes.join(previous, @nodes.link(id, level), level)
   }
 
   @nodes.free(id)
   @size -= 1
+  proof positions_after_removal(@order, was.rank(id))
+  @order = proof_only(@order.without(was.rank(id)))
+}
+
+// The claims above are written in terms of these definitions, which are never compiled.
+
+// The item that has this id, if any does.
+pub spec fn SkipList.stored(self, id: NodeId) -> T? { @nodes.stored(id) }
+
+pub spec fn SkipList.has(self, id: NodeId) -> Bool { @stored(id) is not none }
+
+// Whether every item, other than the one with this id, is as it was.
+pub spec fn SkipList.changed_only(self, before: SkipList<T>, id: NodeId) -> Bool {
+  every other: NodeId {
+    other == id or identical(@stored(other), before.stored(other))
+  }
+}
+
+// An item's position, counting from 1. It's 0 for the head, and -1 for a node that isn't linked.
+pub spec fn SkipList.rank(self, id: NodeId) -> Int { position(@order, id) }
+
+// The number of items before a gap.
+pub spec fn SkipList.place(self, gap: Gap) -> Int { @rank(gap.previous()) }
+
+// The nodes on either side of a gap. At the ends of the list, that's the head.
+pub spec fn Gap.previous(self) -> NodeId { @before[0] }
+pub spec fn SkipList.following(self, gap: Gap) -> NodeId { @nodes.next(gap.previous(), 0) }
+
+pub spec fn SkipList.is_gap(self, gap: Gap) -> Bool {
+  every level in 0..max_height { @is_last_up_to(@place(gap), gap.before[level], level) }
+}
+
+// Whether this is the first item that has a higher rank, or none if there's no such item.
+pub spec fn SkipList.is_first_after(self, rank: Int, found: NodeId?) -> Bool {
+  (if found is some(id) { @has(id) and rank < @rank(id) }) and every other: NodeId {
+    if rank < @rank(other) { found is some(id) and @rank(id) <= @rank(other) }
+  }
+}
+
+spec fn SkipList.is_on(self, id: NodeId, level: Int) -> Bool {
+  @rank(id) >= 0 and level < @nodes.levels(id)
+}
+
+// Whether `next` is the first node on a level after `id`, or the head if there's none.
+spec fn SkipList.follows(self, id: NodeId, next: NodeId, level: Int) -> Bool {
+  @is_on(next, level) and (next == head or @rank(id) < @rank(next)) and every other: NodeId {
+    if @is_on(other, level) and @rank(id) < @rank(other) {
+      next != head and @rank(next) <= @rank(other)
+    }
+  }
+}
+
+// Whether a node is the last one on a level that has at most this rank.
+spec fn SkipList.is_last_up_to(self, rank: Int, id: NodeId, level: Int) -> Bool {
+  @is_on(id, level) and @rank(id) <= rank and every other: NodeId {
+    if @is_on(other, level) and @rank(other) <= rank { @rank(other) <= @rank(id) }
+  }
+}
+
+// Whether a node has been linked into a gap on the levels below `done`, and no other link has
+// changed.
+spec fn is_spliced_in<T: Owned>(
+  now: Nodes<T>,
+  was: Nodes<T>,
+  id: NodeId,
+  gap: Gap,
+  done: Int,
+) -> Bool {
+  (every other: NodeId {
+    every level in 0..max_height {
+      now.next(other, level)
+        == if level < done and other == id {
+          was.next(gap.before[level], level)
+        } else if level < done and other == gap.before[level] {
+          id
+        } else {
+          was.next(other, level)
+        }
+    }
+  })
+    and every other: NodeId {
+      top = was.levels(other) - 1
+      now.previous(other)
+        == if 0 <= top < min(done, max_height) and other == id {
+          gap.before[top]
+        } else if 0 <= top < min(done, max_height) and other == was.next(gap.before[top], top) {
+          id
+        } else {
+          was.previous(other)
+        }
+    }
+}
+
+// Whether the levels from `done` up now pass over a node, and no other link has changed.
+spec fn is_spliced_out<T: Owned>(now: Nodes<T>, was: SkipList<T>, id: NodeId, done: Int) -> Bool {
+  (every other: NodeId {
+    every level in 0..max_height {
+      if was.is_on(other, level) {
+        next = was.nodes.next(other, level)
+        now.next(other, level)
+          == if level >= done and next == id { was.nodes.next(id, level) } else { next }
+      }
+    }
+  })
+    and every other: NodeId {
+      top = was.nodes.levels(other) - 1
+      if was.has(other) {
+        if top >= done and was.nodes.previous(other) == id {
+          was.is_on(now.previous(other), top) and was.nodes.next(now.previous(other), top) == id
+        } else {
+          now.previous(other) == was.nodes.previous(other)
+        }
+      }
+    }
+}
+
+spec fn is_distinct(ids: [NodeId]) -> Bool {
+  every i in 0..ids.size { position(ids, ids[i]) == i }
+}
+
+// Where an id first is in a list, or -1.
+spec fn position(ids: [NodeId], id: NodeId) -> Int {
+  opaque
+
+  claim -1 <= result < ids.size and (result == -1 or ids[result] == id)
+  claim every i in 0..ids.size {
+    if ids[i] == id { 0 <= result <= i }
+  }
+
+  ids.find_where(each => each == id) else -1
+}
+
+proof fn positions_after_insertion(ids: [NodeId], at: Int, id: NodeId) {
+  require is_distinct(ids), 0 <= at <= ids.size, position(ids, id) == -1
+
+  spec after = ids[..at] + [id] + ids[at..]
+  claim every other: NodeId {
+    was = position(ids, other)
+    position(after, other) == if other == id { at } else if was >= at { was + 1 } else { was }
+  }
+
+  claim is_distinct(after)
+}
+
+proof fn positions_after_removal(ids: [NodeId], at: Int) {
+  require is_distinct(ids), 0 <= at < ids.size
+  claim every other: NodeId {
+    was = position(ids, other)
+    position(ids.without(at), other)
+      == if was == at { -1 } else if was > at { was - 1 } else { was }
+  }
+
+  claim is_distinct(ids.without(at))
 }
