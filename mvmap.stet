@@ -28,15 +28,16 @@ Full is Shown {
 // A change leaves at most one old revision behind, so pruning at this pace gains on the writes.
 const pruning_per_change = 2
 
-// The end of a lifetime that hasn't ended yet. No map gets to this version.
+// The end of a lifetime that hasn't ended yet. At a batch a nanosecond, it's 292 years away.
 const open_end: Version = Int.max_value()
 
 type Revision<K: Owned, V: Owned> { key: K, value: V, lifetime: Lifetime }
+type Revisions<K: Owned, V: Owned> = SkipList<Revision<K, V>>
 
 pub type VersionedMap<K: Owned, V: Owned> {
   compare: fn(K, K) -> Int,
   // These are sorted by key, and then from newest to oldest. One key's lifetimes never overlap.
-  revisions: SkipList<Revision<K, V>>,
+  revisions: Revisions<K, V>,
   pins: Pins,
   // The present version.
   pub readonly version: Version,
@@ -48,6 +49,7 @@ pub type VersionedMap<K: Owned, V: Owned> {
   claim every snapshot: Snapshot {
     if @pins.is_live(snapshot) { snapshot.version <= @version }
   }
+  claim @version < open_end and are_tracked(@revisions, @pins, @version)
   claim every pub method { @capacity == old @capacity }
 
 // Compares keys by their type's own `<`.
@@ -127,6 +129,8 @@ pub fn VersionedMap.apply(edit self, take batch: List<Change<K, V>>) -> ignorabl
 
   if batch.count(change => change is :put(_, _)) > @capacity - @stored_count() { fail Full {} }
 
+  if @version + 1 == open_end { panic("the map has run out of versions") }
+
   // This comes first, so that the batch can reuse the nodes.
   @prune(pruning_per_change * batch.size)
 
@@ -152,13 +156,22 @@ pub fn VersionedMap.prune(edit self, limit: Int = Int.max_value()) -> ignorable 
   claim @version == old @version and @size == old @size and @keeps_version(old self, @version)
   claim result == @pins.backlog_size() == max((old @pins).backlog_size() - limit, 0)
 
+  // Once it has caught up, the map keeps nothing that neither the present nor a snapshot can see.
+  claim if result == 0 {
+    every id: NodeId {
+      if @revisions.has(id) and not @sees(@version, id) {
+        @pins.holder(id) is some(snapshot) and @is_live(snapshot) and @sees(snapshot.version, id)
+      }
+    }
+  }
+
   for done in 0..limit {
     invariant @pins.backlog_size() == (old @pins).backlog_size() - done
+    invariant are_tracked(@revisions, @pins, @version)
+    invariant @keeps_pinned_versions(old self) and @keeps_version(old self, @version)
 
     id = @pins.next_in_backlog() else break
-    lifetime = @revisions.item(id).lifetime
-    if lifetime.has(@version) { panic("only old revisions are in the backlog") }
-    if not @pins.hold(id, lifetime) { @revisions.remove(id) }
+    if not @pins.hold(id, @revisions.item(id).lifetime) { @revisions.remove(id) }
   }
 
   @pins.backlog_size()
@@ -172,7 +185,7 @@ fn VersionedMap.put(edit self, take key: K, take value: V) {
   present = @revision_after(gap, @version, key)
   revision = Revision { key, value, lifetime: Lifetime { first: @version, end: open_end } }
   if present is some(id) {
-    if not @retire(id) {
+    if not retire(edit @revisions, edit @pins, id, @version) {
       @revisions.item(id) = revision
       return
     }
@@ -188,16 +201,23 @@ fn VersionedMap.delete(edit self, key: K) {
   claim @keeps_pinned_versions(old self)
 
   id = @revision_after(@find_gap(@version, key), @version, key) else return
-  if not @retire(id) { @revisions.remove(id) }
+  if not retire(edit @revisions, edit @pins, id, @version) { @revisions.remove(id) }
   @size -= 1
 }
 
 // Ends a revision's lifetime before the version that's being made, and says whether a snapshot
-// still needs it.
-fn VersionedMap.retire(edit self, id: NodeId) -> Bool {
-  edit lifetime = @revisions.item(id).lifetime
-  lifetime.end = @version
-  @pins.hold(id, lifetime)
+// still needs it. It can't be a method, since the map's claims don't hold until its caller is done.
+fn retire<K: Owned, V: Owned>(
+  edit revisions: Revisions<K, V>,
+  edit pins: Pins,
+  id: NodeId,
+  version: Version,
+) -> Bool {
+  proved require pins.holder(id) is none
+
+  edit lifetime = revisions.item(id).lifetime
+  lifetime.end = version
+  pins.hold(id, lifetime)
 }
 
 fn VersionedMap.value_at(self, version: Version, key: K) -> read V? {
@@ -275,5 +295,24 @@ spec fn VersionedMap.keeps_pinned_versions(self, before: VersionedMap<K, V>) -> 
 spec fn VersionedMap.is_present_unpinned(self) -> Bool {
   every snapshot: Snapshot {
     if @is_live(snapshot) { snapshot.version < @version }
+  }
+}
+
+// Whether each revision is either in the present version, or has ended and was last held by a
+// snapshot that saw it. So pruning gets to every old revision, and to no other.
+spec fn are_tracked<K: Owned, V: Owned>(
+  revisions: Revisions<K, V>,
+  pins: Pins,
+  present: Int,
+) -> Bool {
+  every id: NodeId {
+    if pins.holder(id) is some(snapshot) {
+      revisions.stored(id) is some(revision)
+        and revision.lifetime.first <= snapshot.version < revision.lifetime.end <= present
+    } else if revisions.stored(id) is some(revision) {
+      revision.lifetime.first <= present and revision.lifetime.end == open_end
+    } else {
+      true
+    }
   }
 }

@@ -47,12 +47,43 @@ pub type Pins {
   backlog: Deque<NodeId> = Deque(),
   // No serial number is used twice, so a released snapshot can't be mistaken for a later one.
   next_serial: Int = 0,
+  // The last holder of each revision that's held or in the backlog.
+  holders: ProofOnly<SpecMap<NodeId, Pin>> = proof_only(SpecMap<NodeId, Pin>()),
 }
   claim @live.is_valid()
   claim every pin: Pin {
     if @live.has(pin) { 0 <= pin.1 < @next_serial }
   }
   claim @next_serial >= 0
+  claim every id: NodeId {
+    if @holders.get(id) is some(pin) { pin.1 < @next_serial }
+  }
+  // Such a revision is listed just once: by its holder while that's live, and then in the backlog.
+  claim every id: NodeId {
+    every pin: Pin {
+      if @live.get(pin) is some(held) {
+        held.count_of(id) == if @holders.get(id) == pin { 1 } else { 0 }
+      }
+    }
+  }
+  claim every id: NodeId {
+    @backlog.items().count_of(id) == if @is_waiting(id) { 1 } else { 0 }
+  }
+
+// The snapshot that last held a revision, if that's still held or in the backlog.
+pub spec fn Pins.holder(self, id: NodeId) -> Snapshot? {
+  pin = try @holders.get(id)
+  Snapshot { version: pin.0, serial: pin.1, map_seed: @map_seed }
+}
+
+spec fn Pins.is_waiting(self, id: NodeId) -> Bool {
+  @holders.get(id) is some(pin) and not @live.has(pin)
+}
+
+// Whether every revision, other than the exception, has the holder that it had.
+pub spec fn Pins.keeps_holders(self, before: Pins, exception: NodeId?) -> Bool {
+  every id: NodeId { exception == id or @holder(id) == before.holder(id) }
+}
 
 pub spec fn Pins.is_live(self, snapshot: Snapshot) -> Bool {
   snapshot.map_seed == @map_seed and @live.has((snapshot.version, snapshot.serial))
@@ -75,6 +106,7 @@ pub spec fn Pins.keeps_snapshots(self, before: Pins, exception: Snapshot?) -> Bo
 
 pub fn Pins.new(map_seed: i128) -> Pins {
   claim every snapshot: Snapshot { not result.is_live(snapshot) }
+  claim every id: NodeId { result.holder(id) is none }
 
   Pins { map_seed }
 }
@@ -84,7 +116,7 @@ pub fn Pins.count(self) -> Size { @live.size }
 pub fn Pins.add(edit self, version: Version) -> Snapshot {
   claim result.version == version and @is_live(result)
   claim not (old self).is_live(result) and not (old self).is_released(result)
-  claim @keeps_snapshots(old self, result)
+  claim @keeps_snapshots(old self, result) and @keeps_holders(old self, none)
 
   snapshot = Snapshot { version, serial: @next_serial, map_seed: @map_seed }
   @next_serial += 1
@@ -104,15 +136,20 @@ pub fn Pins.check(self, snapshot: Snapshot) fails Refusal {
 pub fn Pins.release(edit self, snapshot: Snapshot) fails Refusal {
   claim succeeds == (old self).is_live(snapshot)
   claim if succeeds { @is_released(snapshot) } else { identical(self, old self) }
-  claim @keeps_snapshots(old self, snapshot)
+  claim @keeps_snapshots(old self, snapshot) and @keeps_holders(old self, none)
 
   @check(snapshot)
   held = @live.remove(snapshot.pin()) else panic("the snapshot was just checked")
-  for id in held { @backlog.push_back(id) }
+  for at, id in held {
+    invariant @backlog.items() == (old @backlog).items() + held[..at]
+
+    @backlog.push_back(id)
+  }
 }
 
 // Gives an old revision to the newest snapshot that sees it. Returns false if there's none.
 pub fn Pins.hold(edit self, id: NodeId, lifetime: Lifetime) -> Bool {
+  proved require @holder(id) is none
   claim every snapshot: Snapshot {
     if @is_live(snapshot) and lifetime.first <= snapshot.version < lifetime.end { result }
   }
@@ -121,21 +158,35 @@ pub fn Pins.hold(edit self, id: NodeId, lifetime: Lifetime) -> Bool {
     any pin: Pin { @live.has(pin) and lifetime.first <= pin.0 < lifetime.end }
   }
 
-  claim @keeps_snapshots(old self, none)
+  claim result == (@holder(id) is not none)
+  claim if @holder(id) is some(snapshot) { lifetime.first <= snapshot.version < lifetime.end }
+  claim @keeps_snapshots(old self, none) and @keeps_holders(old self, id)
 
   holder = @newest_within(lifetime) else return false
   edit held = @live.get(holder) else panic("the pin was just found")
   held.push(id)
+  @holders = proof_only(@holders.with_entry(id, holder))
   true
 }
 
-pub fn Pins.backlog_size(self) -> Size { @backlog.size }
+pub fn Pins.backlog_size(self) -> Size {
+  claim if result == 0 {
+    every id: NodeId {
+      if @holder(id) is some(snapshot) { @is_live(snapshot) }
+    }
+  }
+
+  @backlog.size
+}
 
 // Takes a revision from the backlog. The caller has to either find it a new holder or remove it.
 pub fn Pins.next_in_backlog(edit self) -> NodeId? {
-  claim @keeps_snapshots(old self, none)
+  claim if result is some(id) { (old self).holder(id) is not none and @holder(id) is none }
+  claim @keeps_snapshots(old self, none) and @keeps_holders(old self, result)
 
-  @backlog.pop_front()
+  id = try @backlog.pop_front()
+  @holders = proof_only(@holders.without(id))
+  id
 }
 
 // Returns the newest pin on any version in a lifetime.
