@@ -72,15 +72,15 @@ fn VersionedMap.first_from(self, low: Bound<K>) -> NodeId? {
 fn VersionedMap.is_below(self, key: K, low: Bound<K>) -> Bool {
   match low {
     :unbounded => false
-    :inclusive(limit) => @order(key, limit) < 0
-    :exclusive(limit) => @order(key, limit) <= 0
+    :inclusive(limit) => @order.compare(key, limit) < 0
+    :exclusive(limit) => @order.compare(key, limit) <= 0
   }
 }
 
 fn VersionedMap.is_above(self, key: K, high: Bound<K>) -> Bool {
   match high {
     :unbounded => false
-    :inclusive(limit) => @order(key, limit) > 0
-    :exclusive(limit) => @order(key, limit) >= 0
+    :inclusive(limit) => @order.compare(key, limit) > 0
+    :exclusive(limit) => @order.compare(key, limit) >= 0
   }
 }

@@ -8,6 +8,7 @@ pub module
 
 part cursor
 
+import ./key_order { KeyOrder }
 import ./nodes { NodeId }
 import ./pins { Lifetime, Pins }
 import ./skip_list { Gap, SkipList }
@@ -35,7 +36,7 @@ type Revision<K: Owned, V: Owned> { key: K, value: V, lifetime: Lifetime }
 type Revisions<K: Owned, V: Owned> = SkipList<Revision<K, V>>
 
 pub type VersionedMap<K: Owned, V: Owned> {
-  compare: fn(K, K) -> Int,
+  order: KeyOrder<K>,
   // These are sorted by key, and then from newest to oldest. One key's lifetimes never overlap.
   revisions: Revisions<K, V>,
   pins: Pins,
@@ -50,6 +51,7 @@ pub type VersionedMap<K: Owned, V: Owned> {
     if @pins.is_live(snapshot) { snapshot.version <= @version }
   }
   claim @version < open_end and are_tracked(@revisions, @pins, @version)
+  claim if @order.is_total() { are_sorted(@revisions, @order) }
   claim every pub method { @capacity == old @capacity }
 
 // Compares keys by their type's own `<`.
@@ -65,13 +67,20 @@ pub fn natural_order<K: Ordered>(a: K, b: K) -> Int {
 pub fn VersionedMap.new(take compare: fn(K, K) -> Int, seed: i128) -> VersionedMap<K, V> {
   claim result.capacity == (1 << 32) - 1
 
-  VersionedMap { compare, revisions: SkipList.new(seed), pins: Pins.new(seed), version: 0, size: 0 }
+  VersionedMap {
+    order: KeyOrder { function: compare },
+    revisions: SkipList.new(seed),
+    pins: Pins.new(seed),
+    version: 0,
+    size: 0,
+  }
 }
 
 // Returns a key's value in the present version.
 pub fn VersionedMap.get(self, key: K) -> read V? {
   from self
   claim if result is some(value) { @has_entry(@version, key, value) }
+  claim if @is_ordered() { identical(result, @value_in(@version, key)) }
 
   @value_at(@version, key)
 }
@@ -82,6 +91,7 @@ pub fn VersionedMap.get_at(self, snapshot: Snapshot, key: K) -> read V? fails Re
   claim succeeds == @is_live(snapshot)
   claim if @is_released(snapshot) { fails :released }
   claim if succeeds and result is some(value) { @has_entry(snapshot.version, key, value) }
+  claim if succeeds and @is_ordered() { identical(result, @value_in(snapshot.version, key)) }
 
   @pins.check(snapshot)
   @value_at(snapshot.version, key)
@@ -168,6 +178,7 @@ pub fn VersionedMap.prune(edit self, limit: Int = Int.max_value()) -> ignorable 
   for done in 0..limit {
     invariant @pins.backlog_size() == (old @pins).backlog_size() - done
     invariant are_tracked(@revisions, @pins, @version)
+    invariant if @order.is_total() { are_sorted(@revisions, @order) }
     invariant @keeps_pinned_versions(old self) and @keeps_version(old self, @version)
 
     id = @pins.next_in_backlog() else break
@@ -222,6 +233,8 @@ fn retire<K: Owned, V: Owned>(
 
 fn VersionedMap.value_at(self, version: Version, key: K) -> read V? {
   from self
+  claim if result is some(value) { @has_entry(version, key, value) }
+  claim if @is_ordered() { identical(result, @value_in(version, key)) }
 
   @revisions.item(try @revision_after(@find_gap(version, key), version, key)).value
 }
@@ -229,8 +242,11 @@ fn VersionedMap.value_at(self, version: Version, key: K) -> read V? {
 // Finds the gap just before the only revision of a key that this version might see, which is the
 // newest one that isn't from a later version.
 fn VersionedMap.find_gap(self, version: Version, key: K) -> Gap {
+  claim @revisions.is_gap(result)
+  claim if @is_ordered() { @is_gap_for(result, version, key) }
+
   @revisions.find_gap(revision => {
-    order = @order(revision.key, key)
+    order = @order.compare(revision.key, key)
     order < 0 or (order == 0 and revision.lifetime.first > version)
   })
 }
@@ -238,14 +254,12 @@ fn VersionedMap.find_gap(self, version: Version, key: K) -> Gap {
 // Returns the revision that follows a gap, if it's this key's and the version sees it.
 fn VersionedMap.revision_after(self, gap: Gap, version: Version, key: K) -> NodeId? {
   claim if result is some(id) { @sees(version, id) }
+  claim if @is_ordered() and @is_gap_for(gap, version, key) { result == @node_in(version, key) }
 
   id = try @revisions.after_gap(gap)
   revision = @revisions.item(id)
-  if revision.lifetime.has(version) and @order(revision.key, key) == 0 { id } else { none }
+  if revision.lifetime.has(version) and @order.compare(revision.key, key) == 0 { id } else { none }
 }
-
-// Every comparison goes through here, which lets tests count them.
-fn VersionedMap.order(self, a: K, b: K) -> Int { @compare(a, b) }
 
 // The claims above are written in terms of these definitions, which are never compiled.
 
@@ -266,7 +280,7 @@ pub spec fn VersionedMap.has_entry(self, version: Int, key: K, value: V) -> Bool
   any id: NodeId {
     @sees(version, id)
       and @revisions.stored(id) is some(revision)
-      and (identical(revision.key, key) or @compare(revision.key, key) == 0)
+      and (identical(revision.key, key) or @order.of(revision.key, key) == 0)
       and identical(revision.value, value)
   }
 }
@@ -315,4 +329,57 @@ spec fn are_tracked<K: Owned, V: Owned>(
       true
     }
   }
+}
+
+// Whether the map's comparison is a total order.
+pub spec fn VersionedMap.is_ordered(self) -> Bool { @order.is_total() }
+
+// Whether the revisions go by key, and then from newest to oldest with no overlap.
+spec fn are_sorted<K: Owned, V: Owned>(revisions: Revisions<K, V>, keys: KeyOrder<K>) -> Bool {
+  every a: NodeId {
+    every b: NodeId {
+      if revisions.stored(a) is some(first)
+          and revisions.stored(b) is some(second)
+          and revisions.rank(a) < revisions.rank(b) {
+        order = keys.of(first.key, second.key)
+        order < 0 or (order == 0 and second.lifetime.end <= first.lifetime.first)
+      }
+    }
+  }
+}
+
+// Whether the revisions before a gap are just those of lower keys, and this key's from later
+// versions.
+spec fn VersionedMap.is_gap_for(self, gap: Gap, version: Int, key: K) -> Bool {
+  @revisions.is_gap(gap) and every id: NodeId {
+    if @revisions.stored(id) is some(revision) {
+      order = @order.of(revision.key, key)
+      (@revisions.rank(id) <= @revisions.place(gap))
+        == (order < 0 or (order == 0 and revision.lifetime.first > version))
+    }
+  }
+}
+
+spec fn VersionedMap.gives(self, version: Int, key: K, id: NodeId) -> Bool {
+  @sees(version, id)
+    and @revisions.stored(id) is some(revision)
+    and @order.of(revision.key, key) == 0
+}
+
+// The node that gives a key its value in a version, found by trying them all.
+spec fn VersionedMap.node_in(self, version: Int, key: K) -> NodeId? {
+  opaque
+
+  claim if result is some(id) { @gives(version, key, id) }
+  claim every id: NodeId {
+    if @gives(version, key, id) { result is not none }
+  }
+
+  @revisions.ids().first_where(id => @gives(version, key, id))
+}
+
+// A key's value in a version.
+pub spec fn VersionedMap.value_in(self, version: Int, key: K) -> V? {
+  revision = try @revisions.stored(try @node_in(version, key))
+  revision.value
 }

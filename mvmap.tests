@@ -270,7 +270,7 @@ type Search = get | get_at | scan | put | delete
 // Searches for each key once for each snapshot, where snapshot n gives every key the value n.
 fn search_all(edit map: VersionedMap<Int, Int>, search: Search, snapshots: [Snapshot], limit: Int) {
   // Counting links too catches a walk through a key's versions that compares no keys.
-  tested claim VersionedMap.order.calls.size <= limit and nodes.Nodes.link.calls.size <= 2 * limit
+  tested claim KeyOrder.compare.calls.size <= limit and nodes.Nodes.link.calls.size <= 2 * limit
 
   key_count = map.size
   for n, snapshot in snapshots {

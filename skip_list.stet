@@ -173,6 +173,9 @@ pub spec fn SkipList.changed_only(self, before: SkipList<T>, id: NodeId) -> Bool
 // An item's position, counting from 1. It's 0 for the head, and -1 for a node that isn't linked.
 pub spec fn SkipList.rank(self, id: NodeId) -> Int { position(@order, id) }
 
+// The head, and then the nodes that have items, in order.
+pub spec fn SkipList.ids(self) -> [NodeId] { @order }
+
 // The number of items before a gap.
 pub spec fn SkipList.place(self, gap: Gap) -> Int { @rank(gap.previous()) }
 
