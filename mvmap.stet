@@ -6,7 +6,7 @@
 
 pub module
 
-part cursor
+part cursor, definitions
 
 import ./key_order { KeyOrder }
 import ./nodes { NodeId }
@@ -259,127 +259,4 @@ fn VersionedMap.revision_after(self, gap: Gap, version: Version, key: K) -> Node
   id = try @revisions.after_gap(gap)
   revision = @revisions.item(id)
   if revision.lifetime.has(version) and @order.compare(revision.key, key) == 0 { id } else { none }
-}
-
-// The claims above are written in terms of these definitions, which are never compiled.
-
-pub spec fn VersionedMap.is_live(self, snapshot: Snapshot) -> Bool { @pins.is_live(snapshot) }
-
-pub spec fn VersionedMap.is_released(self, snapshot: Snapshot) -> Bool {
-  @pins.is_released(snapshot)
-}
-
-// Whether a version sees the revision that's in this node.
-spec fn VersionedMap.sees(self, version: Int, id: NodeId) -> Bool {
-  @revisions.stored(id) is some(revision)
-    and revision.lifetime.first <= version < revision.lifetime.end
-}
-
-// Whether a version sees a revision that gives this key this value.
-pub spec fn VersionedMap.has_entry(self, version: Int, key: K, value: V) -> Bool {
-  any id: NodeId {
-    @sees(version, id)
-      and @revisions.stored(id) is some(revision)
-      and (identical(revision.key, key) or @order.of(revision.key, key) == 0)
-      and identical(revision.value, value)
-  }
-}
-
-// Whether a version sees just the keys and values that it did before, each in the same node.
-pub spec fn VersionedMap.keeps_version(self, before: VersionedMap<K, V>, version: Int) -> Bool {
-  every id: NodeId {
-    @sees(version, id) == before.sees(version, id)
-      and if @sees(version, id) {
-        @revisions.stored(id) is some(now)
-          and before.revisions.stored(id) is some(earlier)
-          and identical(now.key, earlier.key)
-          and identical(now.value, earlier.value)
-      }
-  }
-}
-
-// Whether the same snapshots are live, and each sees what it did before.
-spec fn VersionedMap.keeps_pinned_versions(self, before: VersionedMap<K, V>) -> Bool {
-  @pins.keeps_snapshots(before.pins, none) and every snapshot: Snapshot {
-    if before.is_live(snapshot) { @keeps_version(before, snapshot.version) }
-  }
-}
-
-// This holds while a batch is making the present version.
-spec fn VersionedMap.is_present_unpinned(self) -> Bool {
-  every snapshot: Snapshot {
-    if @is_live(snapshot) { snapshot.version < @version }
-  }
-}
-
-// Whether each revision is either in the present version, or has ended and was last held by a
-// snapshot that saw it. So pruning gets to every old revision, and to no other.
-spec fn are_tracked<K: Owned, V: Owned>(
-  revisions: Revisions<K, V>,
-  pins: Pins,
-  present: Int,
-) -> Bool {
-  every id: NodeId {
-    if pins.holder(id) is some(snapshot) {
-      revisions.stored(id) is some(revision)
-        and revision.lifetime.first <= snapshot.version < revision.lifetime.end <= present
-    } else if revisions.stored(id) is some(revision) {
-      revision.lifetime.first <= present and revision.lifetime.end == open_end
-    } else {
-      true
-    }
-  }
-}
-
-// Whether the map's comparison is a total order.
-pub spec fn VersionedMap.is_ordered(self) -> Bool { @order.is_total() }
-
-// Whether the revisions go by key, and then from newest to oldest with no overlap.
-spec fn are_sorted<K: Owned, V: Owned>(revisions: Revisions<K, V>, keys: KeyOrder<K>) -> Bool {
-  every a: NodeId {
-    every b: NodeId {
-      if revisions.stored(a) is some(first)
-          and revisions.stored(b) is some(second)
-          and revisions.rank(a) < revisions.rank(b) {
-        order = keys.of(first.key, second.key)
-        order < 0 or (order == 0 and second.lifetime.end <= first.lifetime.first)
-      }
-    }
-  }
-}
-
-// Whether the revisions before a gap are just those of lower keys, and this key's from later
-// versions.
-spec fn VersionedMap.is_gap_for(self, gap: Gap, version: Int, key: K) -> Bool {
-  @revisions.is_gap(gap) and every id: NodeId {
-    if @revisions.stored(id) is some(revision) {
-      order = @order.of(revision.key, key)
-      (@revisions.rank(id) <= @revisions.place(gap))
-        == (order < 0 or (order == 0 and revision.lifetime.first > version))
-    }
-  }
-}
-
-spec fn VersionedMap.gives(self, version: Int, key: K, id: NodeId) -> Bool {
-  @sees(version, id)
-    and @revisions.stored(id) is some(revision)
-    and @order.of(revision.key, key) == 0
-}
-
-// The node that gives a key its value in a version, found by trying them all.
-spec fn VersionedMap.node_in(self, version: Int, key: K) -> NodeId? {
-  opaque
-
-  claim if result is some(id) { @gives(version, key, id) }
-  claim every id: NodeId {
-    if @gives(version, key, id) { result is not none }
-  }
-
-  @revisions.ids().first_where(id => @gives(version, key, id))
-}
-
-// A key's value in a version.
-pub spec fn VersionedMap.value_in(self, version: Int, key: K) -> V? {
-  revision = try @revisions.stored(try @node_in(version, key))
-  revision.value
 }
