@@ -117,8 +117,49 @@ spec fn VersionedMap.node_in(self, version: Int, key: K) -> NodeId? {
   @revisions.ids().first_where(id => @gives(version, key, id))
 }
 
-// A key's value in a version.
-pub spec fn VersionedMap.value_in(self, version: Int, key: K) -> V? {
+// A key's spelling and value in a version.
+pub spec fn VersionedMap.entry_in(self, version: Int, key: K) -> (K, V)? {
   revision = try @revisions.stored(try @node_in(version, key))
-  revision.value
+  (revision.key, revision.value)
+}
+
+pub spec fn VersionedMap.value_in(self, version: Int, key: K) -> V? {
+  (try @entry_in(version, key)).1
+}
+
+// What some changes make of a key's present entry. The last one that names the key decides.
+pub spec fn VersionedMap.entry_after(self, changes: [Change<K, V>], key: K) -> (K, V)? {
+  last = changes.last() else return @entry_in(@version, key)
+  match last {
+    :put(named, value) if @order.of(named, key) == 0 => (named, value)
+    :delete(named) if @order.of(named, key) == 0 => none
+    else => @entry_after(changes[..changes.size - 1], key)
+  }
+}
+
+// Whether a version gives each key the entry that an earlier map's version did.
+pub spec fn VersionedMap.has_same_entries(
+  self,
+  version: Int,
+  other: VersionedMap<K, V>,
+  other_version: Int,
+) -> Bool {
+  every key: K {
+    identical(@entry_in(version, key), other.entry_in(other_version, key))
+  }
+}
+
+// Whether the present version now has this entry for one key, and what it had for all the others.
+spec fn VersionedMap.changed_only(
+  self,
+  before: VersionedMap<K, V>,
+  changed: K,
+  entry: (K, V)?,
+) -> Bool {
+  every key: K {
+    identical(
+      @entry_in(@version, key),
+      if @order.of(changed, key) == 0 { entry } else { before.entry_in(@version, key) },
+    )
+  }
 }

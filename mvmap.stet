@@ -6,7 +6,7 @@
 
 pub module
 
-part cursor, definitions
+part cursor, definitions, lemmas
 
 import ./key_order { KeyOrder }
 import ./nodes { NodeId }
@@ -65,6 +65,7 @@ pub fn natural_order<K: Ordered>(a: K, b: K) -> Int {
 // they're the same key, and it has to be a total order. Give each map its own seed, which is
 // how it knows its own snapshots, and keep it from anyone who might choose keys to slow it down.
 pub fn VersionedMap.new(take compare: fn(K, K) -> Int, seed: i128) -> VersionedMap<K, V> {
+  claim result.version == 0 and every key: K { result.entry_in(0, key) is none }
   claim result.capacity == (1 << 32) - 1
 
   VersionedMap {
@@ -134,6 +135,13 @@ pub fn VersionedMap.apply(edit self, take batch: List<Change<K, V>>) -> ignorabl
   claim fails == ((old self).stored_count() + put_count > @capacity)
   claim if succeeds { result == @version == old @version + 1 } else { identical(self, old self) }
 
+  // The new version has all of the batch's changes, and no others.
+  claim if succeeds and @is_ordered() {
+    every key: K {
+      identical(@entry_in(@version, key), (old self).entry_after(old batch, key))
+    }
+  }
+
   // No earlier snapshot sees any part of the batch.
   claim @keeps_pinned_versions(old self)
 
@@ -145,9 +153,15 @@ pub fn VersionedMap.apply(edit self, take batch: List<Change<K, V>>) -> ignorabl
   @prune(pruning_per_change * batch.size)
 
   @version += 1
-  for change in take batch {
+  proof same_revisions_give_same_entries(self, @version, old self, old @version)
+  for done, change in take batch {
     // The changes only affect the new version, which no snapshot can have pinned yet.
     invariant @keeps_pinned_versions(old self) and @is_present_unpinned()
+    invariant if @is_ordered() {
+      every key: K {
+        identical(@entry_in(@version, key), (old self).entry_after((old batch)[..done], key))
+      }
+    }
 
     match take change {
       :put(key, value) => @put(key, value)
@@ -191,6 +205,10 @@ pub fn VersionedMap.prune(edit self, limit: Int = Int.max_value()) -> ignorable 
 fn VersionedMap.put(edit self, take key: K, take value: V) {
   proved require @is_present_unpinned()
   claim @keeps_pinned_versions(old self)
+  claim if @is_ordered() { @changed_only(old self, old key, (old key, old value)) } by {
+    keys_are_unique(self, @version)
+    keys_are_unique(old self, @version)
+  }
 
   gap = @find_gap(@version, key)
   present = @revision_after(gap, @version, key)
@@ -210,6 +228,10 @@ fn VersionedMap.put(edit self, take key: K, take value: V) {
 fn VersionedMap.delete(edit self, key: K) {
   proved require @is_present_unpinned()
   claim @keeps_pinned_versions(old self)
+  claim if @is_ordered() { @changed_only(old self, key, none) } by {
+    keys_are_unique(self, @version)
+    keys_are_unique(old self, @version)
+  }
 
   id = @revision_after(@find_gap(@version, key), @version, key) else return
   if not retire(edit @revisions, edit @pins, id, @version) { @revisions.remove(id) }

@@ -1,0 +1,38 @@
+// Steps that several of the map's proofs share.
+
+part of mvmap
+
+// A version sees at most one revision of each key.
+proof fn keys_are_unique<K: Owned, V: Owned>(map: VersionedMap<K, V>, version: Int) {
+  claim if map.is_ordered() {
+    every key: K {
+      every id: NodeId {
+        if map.gives(version, key, id) { map.node_in(version, key) == id }
+      }
+    }
+  }
+}
+
+// Two versions that see the same revisions have the same entries.
+proof fn same_revisions_give_same_entries<K: Owned, V: Owned>(
+  map: VersionedMap<K, V>,
+  version: Int,
+  other: VersionedMap<K, V>,
+  other_version: Int,
+) {
+  require identical(map.order, other.order)
+  require every id: NodeId {
+    map.sees(version, id) == other.sees(other_version, id)
+      and if map.sees(version, id) {
+        map.revisions.stored(id) is some(now)
+          and other.revisions.stored(id) is some(earlier)
+          and identical(now.key, earlier.key)
+          and identical(now.value, earlier.value)
+      }
+  }
+
+  claim if map.is_ordered() { map.has_same_entries(version, other, other_version) }
+
+  keys_are_unique(map, version)
+  keys_are_unique(other, other_version)
+}
