@@ -54,7 +54,7 @@ spec fn VersionedMap.is_present_unpinned(self) -> Bool {
 // Whether each revision is either in the present version, or has ended and was last held by a
 // snapshot that saw it. So pruning gets to every old revision, and to no other.
 spec fn are_tracked<K: Owned, V: Owned>(
-  revisions: Revisions<K, V>,
+  revisions: SkipList<Revision<K, V>>,
   pins: Pins,
   present: Int,
 ) -> Bool {
@@ -74,7 +74,10 @@ spec fn are_tracked<K: Owned, V: Owned>(
 pub spec fn VersionedMap.is_ordered(self) -> Bool { @order.is_total() }
 
 // Whether the revisions go by key, and then from newest to oldest with no overlap.
-spec fn are_sorted<K: Owned, V: Owned>(revisions: Revisions<K, V>, keys: KeyOrder<K>) -> Bool {
+spec fn are_sorted<K: Owned, V: Owned>(
+  revisions: SkipList<Revision<K, V>>,
+  keys: KeyOrder<K>,
+) -> Bool {
   every a: NodeId {
     every b: NodeId {
       if revisions.stored(a) is some(first)
@@ -162,4 +165,18 @@ spec fn VersionedMap.changed_only(
       if @order.of(changed, key) == 0 { entry } else { before.entry_in(@version, key) },
     )
   }
+}
+
+// Whether the present sees a revision, and no snapshot does.
+spec fn VersionedMap.is_only_in_present(self, id: NodeId) -> Bool {
+  @sees(@version, id) and every snapshot: Snapshot {
+    if @is_live(snapshot) { not @sees(snapshot.version, id) }
+  }
+}
+
+// The key of the revision in a node.
+spec fn VersionedMap.key_at(self, id: NodeId) -> K {
+  require @revisions.has(id)
+
+  (@revisions.stored(id) else never).key
 }

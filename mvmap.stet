@@ -6,7 +6,7 @@
 
 pub module
 
-part cursor, definitions, lemmas
+part cursor, definitions, lemmas, writes
 
 import ./key_order { KeyOrder }
 import ./nodes { NodeId }
@@ -33,12 +33,11 @@ const pruning_per_change = 2
 const open_end: Version = Int.max_value()
 
 type Revision<K: Owned, V: Owned> { key: K, value: V, lifetime: Lifetime }
-type Revisions<K: Owned, V: Owned> = SkipList<Revision<K, V>>
 
 pub type VersionedMap<K: Owned, V: Owned> {
   order: KeyOrder<K>,
   // These are sorted by key, and then from newest to oldest. One key's lifetimes never overlap.
-  revisions: Revisions<K, V>,
+  revisions: SkipList<Revision<K, V>>,
   pins: Pins,
   // The present version.
   pub readonly version: Version,
@@ -202,57 +201,6 @@ pub fn VersionedMap.prune(edit self, limit: Int = Int.max_value()) -> ignorable 
   @pins.backlog_size()
 }
 
-fn VersionedMap.put(edit self, take key: K, take value: V) {
-  proved require @is_present_unpinned()
-  claim @keeps_pinned_versions(old self)
-  claim if @is_ordered() { @changed_only(old self, old key, (old key, old value)) } by {
-    keys_are_unique(self, @version)
-    keys_are_unique(old self, @version)
-  }
-
-  gap = @find_gap(@version, key)
-  present = @revision_after(gap, @version, key)
-  revision = Revision { key, value, lifetime: Lifetime { first: @version, end: open_end } }
-  if present is some(id) {
-    if not retire(edit @revisions, edit @pins, id, @version) {
-      @revisions.item(id) = revision
-      return
-    }
-  } else {
-    @size += 1
-  }
-
-  _ = @revisions.insert(gap, revision)
-}
-
-fn VersionedMap.delete(edit self, key: K) {
-  proved require @is_present_unpinned()
-  claim @keeps_pinned_versions(old self)
-  claim if @is_ordered() { @changed_only(old self, key, none) } by {
-    keys_are_unique(self, @version)
-    keys_are_unique(old self, @version)
-  }
-
-  id = @revision_after(@find_gap(@version, key), @version, key) else return
-  if not retire(edit @revisions, edit @pins, id, @version) { @revisions.remove(id) }
-  @size -= 1
-}
-
-// Ends a revision's lifetime before the version that's being made, and says whether a snapshot
-// still needs it. It can't be a method, since the map's claims don't hold until its caller is done.
-fn retire<K: Owned, V: Owned>(
-  edit revisions: Revisions<K, V>,
-  edit pins: Pins,
-  id: NodeId,
-  version: Version,
-) -> Bool {
-  proved require pins.holder(id) is none
-
-  edit lifetime = revisions.item(id).lifetime
-  lifetime.end = version
-  pins.hold(id, lifetime)
-}
-
 fn VersionedMap.value_at(self, version: Version, key: K) -> read V? {
   from self
   claim if result is some(value) { @has_entry(version, key, value) }
@@ -275,7 +223,7 @@ fn VersionedMap.find_gap(self, version: Version, key: K) -> Gap {
 
 // Returns the revision that follows a gap, if it's this key's and the version sees it.
 fn VersionedMap.revision_after(self, gap: Gap, version: Version, key: K) -> NodeId? {
-  claim if result is some(id) { @sees(version, id) }
+  claim if result is some(id) { @gives(version, key, id) }
   claim if @is_ordered() and @is_gap_for(gap, version, key) { result == @node_in(version, key) }
 
   id = try @revisions.after_gap(gap)

@@ -144,11 +144,13 @@ pub spec fn Nodes.stored(self, id: NodeId) -> T? {
 
 // A node's height, or 0 if there's no such node.
 pub spec fn Nodes.levels(self, id: NodeId) -> Int {
+  opaque
   if Int(id) < @slots.size { Int(@slots[id].height) } else { 0 }
 }
 
 // A node's link on a level that it reaches.
 pub spec fn Nodes.next(self, id: NodeId, level: Int) -> NodeId {
+  opaque
   if not 0 <= level < @levels(id) { return head }
   node = @slots[id]
   if level < inline_levels { return node.links[level] }
@@ -157,6 +159,7 @@ pub spec fn Nodes.next(self, id: NodeId, level: Int) -> NodeId {
 
 // A node's back link.
 pub spec fn Nodes.previous(self, id: NodeId) -> NodeId {
+  opaque
   if Int(id) < @slots.size { @slots[id].back } else { head }
 }
 

@@ -72,6 +72,7 @@ pub type Pins {
 
 // The snapshot that last held a revision, if that's still held or in the backlog.
 pub spec fn Pins.holder(self, id: NodeId) -> Snapshot? {
+  opaque
   pin = try @holders.get(id)
   Snapshot { version: pin.0, serial: pin.1, map_seed: @map_seed }
 }

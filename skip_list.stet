@@ -41,6 +41,14 @@ pub fn SkipList.new(seed: i128) -> SkipList<T> {
 // An item may be changed in place, as long as it still belongs in the same position.
 pub fn SkipList.item(self, id: NodeId) -> edit T { @nodes.item(id) }
 
+// Overwrites an item with one that belongs in the same position.
+pub fn SkipList.replace(edit self, id: NodeId, take item: T) {
+  claim (old self).has(id) and identical(@stored(id), some(old item))
+  claim @changed_only(old self, id) and @has_same_shape(old self)
+
+  @item(id) = item
+}
+
 // Returns the node that follows this one, or none if it's the last.
 pub fn SkipList.after(self, id: NodeId) -> NodeId? {
   claim if @rank(id) >= 0 { @is_first_after(@rank(id), result) }
@@ -170,6 +178,11 @@ pub spec fn SkipList.changed_only(self, before: SkipList<T>, id: NodeId) -> Bool
   }
 }
 
+// Whether every node has the position and the height that it had, so that gaps are still good.
+pub spec fn SkipList.has_same_shape(self, before: SkipList<T>) -> Bool {
+  @order == before.order and every id: NodeId { @nodes.levels(id) == before.nodes.levels(id) }
+}
+
 // An item's position, counting from 1. It's 0 for the head, and -1 for a node that isn't linked.
 pub spec fn SkipList.rank(self, id: NodeId) -> Int { position(@order, id) }
 
@@ -200,6 +213,7 @@ spec fn SkipList.is_on(self, id: NodeId, level: Int) -> Bool {
 
 // Whether `next` is the first node on a level after `id`, or the head if there's none.
 spec fn SkipList.follows(self, id: NodeId, next: NodeId, level: Int) -> Bool {
+  opaque
   @is_on(next, level) and (next == head or @rank(id) < @rank(next)) and every other: NodeId {
     if @is_on(other, level) and @rank(id) < @rank(other) {
       next != head and @rank(next) <= @rank(other)

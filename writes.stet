@@ -1,0 +1,106 @@
+// The changes that a batch makes to the new version. Each step leaves a valid map.
+
+part of mvmap
+
+fn VersionedMap.put(edit self, take key: K, take value: V) {
+  proved require @is_present_unpinned()
+  claim @keeps_pinned_versions(old self)
+  claim if @is_ordered() { @changed_only(old self, old key, (old key, old value)) }
+
+  gap = @find_gap(@version, key)
+  if @revision_after(gap, @version, key) is some(id) and not @retire(id) {
+    @overwrite(id, key, value)
+  } else {
+    @insert(gap, key, value)
+  }
+}
+
+fn VersionedMap.delete(edit self, key: K) {
+  proved require @is_present_unpinned()
+  claim @keeps_pinned_versions(old self)
+  claim if @is_ordered() { @changed_only(old self, key, none) }
+
+  id = @revision_after(@find_gap(@version, key), @version, key) else return
+  if not @retire(id) { @discard(id) }
+}
+
+// If a snapshot sees a present revision, this ends its lifetime before the new version and has that
+// snapshot hold it. Otherwise it changes nothing, and returns false.
+fn VersionedMap.retire(edit self, id: NodeId) -> Bool {
+  proved require @is_present_unpinned() and @sees(@version, id)
+  claim @keeps_pinned_versions(old self)
+  claim result or (@is_only_in_present(id) and identical(@revisions, old @revisions))
+  claim every gap: Gap {
+    if (old @revisions).is_gap(gap) { @revisions.is_gap(gap) }
+  }
+
+  claim every gap: Gap {
+    every key: K {
+      if (old self).is_gap_for(gap, @version, key) { @is_gap_for(gap, @version, key) }
+    }
+  }
+
+  claim if result and @is_ordered() { @changed_only(old self, (old self).key_at(id), none) } by {
+    keys_are_unique(self, @version)
+    keys_are_unique(old self, @version)
+  }
+
+  lifetime = Lifetime { first: @revisions.item(id).lifetime.first, end: @version }
+  if not @pins.hold(id, lifetime) { return false }
+  @revisions.item(id).lifetime = lifetime
+  @size -= 1
+  true
+}
+
+// Adds a revision of a key that the present doesn't have.
+fn VersionedMap.insert(edit self, gap: Gap, take key: K, take value: V) {
+  proved require @is_present_unpinned() and @revisions.is_gap(gap)
+  proved require if @is_ordered() {
+    @is_gap_for(gap, @version, key) and @entry_in(@version, key) is none
+  }
+
+  claim @keeps_pinned_versions(old self)
+  claim if @is_ordered() { @changed_only(old self, old key, (old key, old value)) } by {
+    keys_are_unique(self, @version)
+    keys_are_unique(old self, @version)
+  }
+
+  _ = @revisions.insert(gap, Revision {
+    key,
+    value,
+    lifetime: Lifetime { first: @version, end: open_end },
+  })
+
+  @size += 1
+}
+
+// Puts a key's new revision in the node of one that no snapshot sees.
+fn VersionedMap.overwrite(edit self, id: NodeId, take key: K, take value: V) {
+  proved require @is_present_unpinned()
+    and @is_only_in_present(id)
+    and @order.of(@key_at(id), key) == 0
+  claim @keeps_pinned_versions(old self)
+  claim if @is_ordered() { @changed_only(old self, old key, (old key, old value)) } by {
+    keys_are_unique(self, @version)
+    keys_are_unique(old self, @version)
+  }
+
+  @revisions.replace(id, Revision {
+    key,
+    value,
+    lifetime: Lifetime { first: @version, end: open_end },
+  })
+}
+
+// Frees a present revision that no snapshot sees.
+fn VersionedMap.discard(edit self, id: NodeId) {
+  proved require @is_only_in_present(id)
+  claim @keeps_pinned_versions(old self)
+  claim if @is_ordered() { @changed_only(old self, (old self).key_at(id), none) } by {
+    keys_are_unique(self, @version)
+    keys_are_unique(old self, @version)
+  }
+
+  @revisions.remove(id)
+  @size -= 1
+}
