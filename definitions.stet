@@ -180,3 +180,9 @@ spec fn VersionedMap.key_at(self, id: NodeId) -> K {
 
   (@revisions.stored(id) else never).key
 }
+
+// The keys of the present version, in no particular order.
+pub spec fn VersionedMap.keys(self) -> [K] { @present.keys().map(id => @key_at(id)) }
+
+// What the map's comparison says of two keys.
+pub spec fn VersionedMap.compare(self, a: K, b: K) -> Int { @order.of(a, b) }

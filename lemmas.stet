@@ -36,3 +36,21 @@ proof fn same_revisions_give_same_entries<K: Owned, V: Owned>(
   keys_are_unique(map, version)
   keys_are_unique(other, other_version)
 }
+
+// `size` is the number of different keys that a lookup finds.
+pub proof fn size_counts_keys<K: Owned, V: Owned>(map: VersionedMap<K, V>) {
+  require map.is_ordered()
+
+  spec keys = map.keys()
+  claim keys.size == map.size
+  claim every j in 0..keys.size {
+    every i in 0..j { map.compare(keys[i], keys[j]) != 0 }
+  }
+
+  claim every key: K {
+    (map.value_in(map.version, key) is not none)
+      == any listed in keys { map.compare(listed, key) == 0 }
+  }
+
+  keys_are_unique(map, map.version)
+}

@@ -45,12 +45,15 @@ pub type VersionedMap<K: Owned, V: Owned> {
   pub readonly size: Size,
   // The most values that it can store. Only tests lower this, to get to Full.
   capacity: Size = nodes.max_items,
+  // The nodes that the present version sees.
+  present: ProofOnly<SpecSet<NodeId>> = proof_only(SpecSet<NodeId>()),
 }
   claim every snapshot: Snapshot {
     if @pins.is_live(snapshot) { snapshot.version <= @version }
   }
   claim @version < open_end and are_tracked(@revisions, @pins, @version)
   claim if @order.is_total() { are_sorted(@revisions, @order) }
+  claim @size == @present.size() and every id: NodeId { @present.has(id) == @sees(@version, id) }
   claim every pub method { @capacity == old @capacity }
 
 // Compares keys by their type's own `<`.

@@ -49,6 +49,7 @@ fn VersionedMap.retire(edit self, id: NodeId) -> Bool {
   if not @pins.hold(id, lifetime) { return false }
   @revisions.item(id).lifetime = lifetime
   @size -= 1
+  @present = proof_only(@present.without(id))
   true
 }
 
@@ -65,13 +66,14 @@ fn VersionedMap.insert(edit self, gap: Gap, take key: K, take value: V) {
     keys_are_unique(old self, @version)
   }
 
-  _ = @revisions.insert(gap, Revision {
+  id = @revisions.insert(gap, Revision {
     key,
     value,
     lifetime: Lifetime { first: @version, end: open_end },
   })
 
   @size += 1
+  @present = proof_only(@present.with_key(id))
 }
 
 // Puts a key's new revision in the node of one that no snapshot sees.
@@ -103,4 +105,5 @@ fn VersionedMap.discard(edit self, id: NodeId) {
 
   @revisions.remove(id)
   @size -= 1
+  @present = proof_only(@present.without(id))
 }
