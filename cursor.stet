@@ -26,6 +26,11 @@ pub fn VersionedMap.scan(
   claim succeeds == @is_live(snapshot)
   claim if @is_released(snapshot) { fails :released }
   claim if succeeds { result.snapshot == snapshot }
+  claim if succeeds {
+    result.rests_on(self) and every key: K {
+      result.is_ahead(self, key) == @is_within(key, old low, old high)
+    }
+  }
 
   @pins.check(snapshot)
   Cursor { snapshot, position: :starting_at(low), high }
@@ -41,6 +46,29 @@ pub fn Cursor.next<K: Owned, V: Owned>(edit self, map: VersionedMap<K, V>) -> En
     map.has_entry(@snapshot.version, entry.key, entry.value)
   }
 
+  claim if fails { identical(self, old self) }
+  claim if (old self).rests_on(map) { @rests_on(map) }
+
+  // It yields the first of the snapshot's entries that are ahead of it, and moves just past that.
+  claim if succeeds and map.is_ordered() and (old self).rests_on(map) and result is some(entry) {
+    identical(map.entry_in(@snapshot.version, entry.key), some((entry.key, entry.value)))
+      and (old self).is_ahead(map, entry.key)
+      and every key: K {
+        (if (old self).has_left(map, key) { map.compare(entry.key, key) <= 0 })
+          and @is_ahead(map, key)
+            == ((old self).is_ahead(map, key) and map.compare(entry.key, key) < 0)
+      }
+  } by {
+    keys_are_unique(map, @snapshot.version)
+  }
+
+  // It only ends when there's no such entry, and then it stays at the end.
+  claim if succeeds and map.is_ordered() and (old self).rests_on(map) and result is none {
+    every key: K {
+      not (old self).has_left(map, key) and not @is_ahead(map, key)
+    }
+  }
+
   map.pins.check(@snapshot)
   var candidate = match @position {
     :starting_at(low) => map.first_from(low)
@@ -49,6 +77,9 @@ pub fn Cursor.next<K: Owned, V: Owned>(edit self, map: VersionedMap<K, V>) -> En
   }
 
   while candidate is some(id) {
+    invariant identical(self, old self)
+    invariant if map.is_ordered() and @rests_on(map) { @has_skipped_none(map, candidate) }
+
     revision = map.revisions.item(id)
 
     // Revisions that are skipped are tested too, or a scan could run on far beyond its range.
@@ -66,6 +97,15 @@ pub fn Cursor.next<K: Owned, V: Owned>(edit self, map: VersionedMap<K, V>) -> En
 }
 
 fn VersionedMap.first_from(self, low: Bound<K>) -> NodeId? {
+  claim if result is some(id) { @revisions.has(id) }
+  claim if @is_ordered() {
+    every id: NodeId {
+      if @revisions.has(id) {
+        @is_from(id, result) == @is_within(@key_at(id), low, :unbounded)
+      }
+    }
+  }
+
   @revisions.after_gap(@revisions.find_gap(revision => @is_below(revision.key, low)))
 }
 
@@ -83,4 +123,52 @@ fn VersionedMap.is_above(self, key: K, high: Bound<K>) -> Bool {
     :inclusive(limit) => @order.compare(key, limit) > 0
     :exclusive(limit) => @order.compare(key, limit) >= 0
   }
+}
+
+// The claims above are written in terms of these definitions, which are never compiled.
+
+// Whether a key is in a range.
+pub spec fn VersionedMap.is_within(self, key: K, low: Bound<K>, high: Bound<K>) -> Bool {
+  (if low is :inclusive(limit) { @compare(limit, key) <= 0 })
+    and (if low is :exclusive(limit) { @compare(limit, key) < 0 })
+    and (if high is :inclusive(limit) { @compare(key, limit) <= 0 })
+    and (if high is :exclusive(limit) { @compare(key, limit) < 0 })
+}
+
+// Whether the node that the cursor rests on, if any, has a revision that its snapshot sees.
+pub spec fn Cursor.rests_on<K: Owned, V: Owned>(self, map: VersionedMap<K, V>) -> Bool {
+  if @position is :after(id) { map.sees(@snapshot.version, id) } else { true }
+}
+
+// Whether a key is in the part of the range that the cursor hasn't passed.
+pub spec fn Cursor.is_ahead<K: Owned, V: Owned>(self, map: VersionedMap<K, V>, key: K) -> Bool {
+  match @position {
+    :starting_at(low) => map.is_within(key, low, @high)
+    :after(id) => map.revisions.has(id) and map.is_within(key, :exclusive(map.key_at(id)), @high)
+    :finished => false
+  }
+}
+
+// Whether the cursor has yet to yield this key.
+pub spec fn Cursor.has_left<K: Owned, V: Owned>(self, map: VersionedMap<K, V>, key: K) -> Bool {
+  @is_ahead(map, key) and map.entry_in(@snapshot.version, key) is not none
+}
+
+// Whether the revisions that the snapshot sees from a candidate on are just those that the cursor
+// hasn't passed.
+spec fn Cursor.has_skipped_none<K: Owned, V: Owned>(
+  self,
+  map: VersionedMap<K, V>,
+  candidate: NodeId?,
+) -> Bool {
+  (if candidate is some(id) { map.revisions.has(id) }) and every id: NodeId {
+    if map.sees(@snapshot.version, id) and map.is_within(map.key_at(id), :unbounded, @high) {
+      map.is_from(id, candidate) == @is_ahead(map, map.key_at(id))
+    }
+  }
+}
+
+// Whether a node is this one or comes after it.
+spec fn VersionedMap.is_from(self, id: NodeId, start: NodeId?) -> Bool {
+  start is some(first) and @revisions.rank(first) <= @revisions.rank(id)
 }
