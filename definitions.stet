@@ -186,3 +186,7 @@ pub spec fn VersionedMap.keys(self) -> [K] { @present.keys().map(id => @key_at(i
 
 // What the map's comparison says of two keys.
 pub spec fn VersionedMap.compare(self, a: K, b: K) -> Int { @order.of(a, b) }
+
+pub spec fn VersionedMap.has_same_order(self, other: VersionedMap<K, V>) -> Bool {
+  identical(@order, other.order)
+}

@@ -54,3 +54,22 @@ pub proof fn size_counts_keys<K: Owned, V: Owned>(map: VersionedMap<K, V>) {
 
   keys_are_unique(map, map.version)
 }
+
+// If a version still sees the same revisions, it has the same entries, and its cursors have kept
+// their places.
+pub proof fn kept_version_reads_the_same<K: Owned, V: Owned>(
+  map: VersionedMap<K, V>,
+  before: VersionedMap<K, V>,
+  version: Int,
+) {
+  require map.has_same_order(before), map.keeps_version(before, version)
+  claim if map.is_ordered() { map.has_same_entries(version, before, version) }
+  claim every cursor: Cursor<K> {
+    if cursor.snapshot.version == version and cursor.rests_on(before) {
+      cursor.rests_on(map)
+        and every key: K { cursor.is_ahead(map, key) == cursor.is_ahead(before, key) }
+    }
+  }
+
+  same_revisions_give_same_entries(map, version, before, version)
+}

@@ -54,7 +54,7 @@ pub type VersionedMap<K: Owned, V: Owned> {
   claim @version < open_end and are_tracked(@revisions, @pins, @version)
   claim if @order.is_total() { are_sorted(@revisions, @order) }
   claim @size == @present.size() and every id: NodeId { @present.has(id) == @sees(@version, id) }
-  claim every pub method { @capacity == old @capacity }
+  claim every pub method { @capacity == old @capacity and @has_same_order(old self) }
 
 // Compares keys by their type's own `<`.
 pub fn natural_order<K: Ordered>(a: K, b: K) -> Int {
@@ -68,6 +68,10 @@ pub fn natural_order<K: Ordered>(a: K, b: K) -> Int {
 // how it knows its own snapshots, and keep it from anyone who might choose keys to slow it down.
 pub fn VersionedMap.new(take compare: fn(K, K) -> Int, seed: i128) -> VersionedMap<K, V> {
   claim result.version == 0 and every key: K { result.entry_in(0, key) is none }
+  claim every a: K {
+    every b: K { result.compare(a, b) == compare(a, b) }
+  }
+
   claim result.capacity == (1 << 32) - 1
 
   VersionedMap {
