@@ -149,7 +149,7 @@ pub fn Pins.release(edit self, snapshot: Snapshot) fails Refusal {
 }
 
 // Gives an old revision to the newest snapshot that sees it. Returns false if there's none.
-pub fn Pins.hold(edit self, id: NodeId, lifetime: Lifetime) -> Bool {
+internal fn Pins.hold(edit self, id: NodeId, lifetime: Lifetime) -> Bool {
   proved require @holder(id) is none
   claim every snapshot: Snapshot {
     if @is_live(snapshot) and lifetime.first <= snapshot.version < lifetime.end { result }

@@ -1,5 +1,8 @@
 // A skip list whose nodes live in one list and are linked by index. It doesn't know how its items
 // are ordered: each search is given a test that says which items come before the one it wants.
+//
+// A function that has a `proved require` is `internal`, here and in the other modules. If it were
+// `pub`, every program that imports the package would have to prove its claims again.
 
 import ./nodes { Height, NodeId, Nodes, head, max_height }
 
@@ -102,7 +105,7 @@ pub fn SkipList.find_gap(self, is_before: fn(T) -> Bool) -> Gap {
 }
 
 // Adds an item. Its id stays the same until it's removed, and may then be given to another.
-pub fn SkipList.insert(edit self, gap: Gap, take item: T) -> NodeId {
+internal fn SkipList.insert(edit self, gap: Gap, take item: T) -> NodeId {
   proved require @is_gap(gap)
   claim (old self).stored(result) is none and identical(@stored(result), some(old item))
   claim @changed_only(old self, result)
@@ -134,7 +137,7 @@ pub fn SkipList.insert(edit self, gap: Gap, take item: T) -> NodeId {
 }
 
 // Drops an item, in expected constant time.
-pub fn SkipList.remove(edit self, id: NodeId) {
+internal fn SkipList.remove(edit self, id: NodeId) {
   proved require @has(id)
   claim @stored(id) is none and @changed_only(old self, id)
   claim every other: NodeId {
