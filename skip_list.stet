@@ -111,10 +111,11 @@ internal fn SkipList.insert(edit self, gap: Gap, take item: T) -> NodeId {
   claim @changed_only(old self, result)
   claim @rank(result) == (old self).place(gap) + 1
   claim every id: NodeId {
-    was = (old self).rank(id)
-    id == result or @rank(id) == if was > (old self).place(gap) { was + 1 } else { was }
+    rank = (old self).rank(id)
+    id == result or @rank(id) == if rank > (old self).place(gap) { rank + 1 } else { rank }
   }
 
+  spec was = self
   spec place = @place(gap)
   id = @nodes.add(item)
   @size += 1
@@ -133,6 +134,37 @@ internal fn SkipList.insert(edit self, gap: Gap, take item: T) -> NodeId {
 
   proof positions_after_insertion(@order, place + 1, id)
   @order = proof_only(@order[..place + 1] + [id] + @order[place + 1..])
+
+  // On each of its levels, the new node has taken over the link of the node before the gap.
+  prove every level in 0..Int(height) {
+    @follows(gap.before[level], id, level) and @follows(id, @nodes.next(id, level), level)
+  } by {
+    prove was.is_last_up_to(place, gap.before[level], level)
+    prove was.follows(gap.before[level], was.nodes.next(gap.before[level], level), level)
+    prove @nodes.next(id, level) == was.nodes.next(gap.before[level], level)
+  }
+
+  // No other link passes over it.
+  prove every other: NodeId {
+    every level in 0..max_height {
+      if was.is_on(other, level) and (level >= height or other != gap.before[level]) {
+        @follows(other, @nodes.next(other, level), level)
+      }
+    }
+  } by {
+    prove was.is_last_up_to(place, gap.before[level], level)
+    prove was.follows(other, was.nodes.next(other, level), level)
+    next = was.nodes.next(other, level)
+    prove @nodes.next(other, level) == next
+    prove if level < height and was.rank(other) <= place {
+      next != head and was.rank(next) <= place
+    }
+
+    prove every third: NodeId {
+      if @is_on(third, level) and third != id { was.is_on(third, level) }
+    }
+  }
+
   id
 }
 
@@ -141,8 +173,8 @@ internal fn SkipList.remove(edit self, id: NodeId) {
   proved require @has(id)
   claim @stored(id) is none and @changed_only(old self, id)
   claim every other: NodeId {
-    was = (old self).rank(other)
-    other == id or @rank(other) == if was > (old self).rank(id) { was - 1 } else { was }
+    rank = (old self).rank(other)
+    other == id or @rank(other) == if rank > (old self).rank(id) { rank - 1 } else { rank }
   }
 
   spec was = self
@@ -158,6 +190,14 @@ internal fn SkipList.remove(edit self, id: NodeId) {
       previous = @nodes.link(previous, level)
     }
 
+    // Only one node links to it on this level.
+    prove was.nodes.next(previous, level) == id and was.follows(previous, id, level)
+    prove every other: NodeId {
+      if was.is_on(other, level) and was.nodes.next(other, level) == id { other == previous }
+    } by {
+      prove was.follows(other, id, level)
+    }
+
     @nodes.join(previous, @nodes.link(id, level), level)
   }
 
@@ -165,6 +205,20 @@ internal fn SkipList.remove(edit self, id: NodeId) {
   @size -= 1
   proof positions_after_removal(@order, was.rank(id))
   @order = proof_only(@order.without(was.rank(id)))
+
+  // A link that led to the node now leads to the one that followed it.
+  prove every other: NodeId {
+    every level in 0..max_height {
+      if @is_on(other, level) { @follows(other, @nodes.next(other, level), level) }
+    }
+  } by {
+    prove was.follows(other, was.nodes.next(other, level), level)
+    if was.nodes.next(other, level) == id {
+      prove was.follows(id, @nodes.next(other, level), level)
+    } else {
+      prove @nodes.next(other, level) == was.nodes.next(other, level)
+    }
+  }
 }
 
 // The claims above are written in terms of these definitions, which are never compiled.
