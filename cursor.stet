@@ -23,6 +23,8 @@ pub fn VersionedMap.scan(
   take low: Bound<K> = :unbounded,
   take high: Bound<K> = :unbounded,
 ) -> Cursor<K> fails Refusal {
+  claim never panics
+  claim terminates
   claim succeeds == @is_live(snapshot)
   claim if @is_released(snapshot) { fails :released }
   claim if succeeds { result.snapshot == snapshot }
@@ -40,6 +42,7 @@ pub fn VersionedMap.scan(
 pub fn Cursor.next<K: Owned, V: Owned>(edit self, map: VersionedMap<K, V>) -> Entry<K, V>?
     fails Refusal {
   from map
+  claim terminates
   claim succeeds == map.is_live(@snapshot) and @snapshot == old @snapshot
   claim if map.is_released(@snapshot) { fails :released }
   claim if succeeds and result is some(entry) {
@@ -79,6 +82,12 @@ pub fn Cursor.next<K: Owned, V: Owned>(edit self, map: VersionedMap<K, V>) -> En
   while candidate is some(id) {
     invariant identical(self, old self)
     invariant if map.is_ordered() and @rests_on(map) { @has_skipped_none(map, candidate) }
+    invariant if @rests_on(map) and candidate is some(next) { map.revisions.has(next) }
+    decreases if candidate is some(next) {
+      map.revisions.size + 1 - map.revisions.rank(next)
+    } else {
+      0
+    }
 
     revision = map.revisions.item(id)
 

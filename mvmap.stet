@@ -86,6 +86,8 @@ pub fn VersionedMap.new(take compare: fn(K, K) -> Int, seed: i128) -> VersionedM
 // Returns a key's value in the present version.
 pub fn VersionedMap.get(self, key: K) -> read V? {
   from self
+  claim never panics
+  claim terminates
   claim if result is some(value) { @has_entry(@version, key, value) }
   claim if @is_ordered() { identical(result, @value_in(@version, key)) }
 
@@ -95,6 +97,8 @@ pub fn VersionedMap.get(self, key: K) -> read V? {
 // Returns the value that a key had when the snapshot was taken.
 pub fn VersionedMap.get_at(self, snapshot: Snapshot, key: K) -> read V? fails Refusal {
   from self
+  claim never panics
+  claim terminates
   claim succeeds == @is_live(snapshot)
   claim if @is_released(snapshot) { fails :released }
   claim if succeeds and result is some(value) { @has_entry(snapshot.version, key, value) }
@@ -118,6 +122,8 @@ pub fn VersionedMap.snapshot(edit self) -> Snapshot {
 // Unpins a snapshot's version, and leaves the old values that it held for pruning. From then on,
 // the snapshot and its cursors are refused.
 pub fn VersionedMap.release(edit self, snapshot: Snapshot) fails Refusal {
+  claim never panics
+  claim terminates
   claim succeeds == (old self).is_live(snapshot)
   claim if succeeds { @is_released(snapshot) } else { identical(self, old self) }
   claim @pins.keeps_snapshots(old @pins, snapshot)
@@ -138,6 +144,8 @@ pub fn VersionedMap.apply(edit self, take batch: List<Change<K, V>>) -> ignorabl
     fails Full {
   spec put_count = (old batch).count(change => change is :put(_, _))
 
+  claim never panics except [out_of_versions, nodes.Nodes.add_slot]
+  claim terminates
   claim fails == ((old self).stored_count() + put_count > @capacity)
   claim if succeeds { result == @version == old @version + 1 } else { identical(self, old self) }
 
@@ -153,7 +161,7 @@ pub fn VersionedMap.apply(edit self, take batch: List<Change<K, V>>) -> ignorabl
 
   if batch.count(change => change is :put(_, _)) > @capacity - @stored_count() { fail Full {} }
 
-  if @version + 1 == open_end { panic("the map has run out of versions") }
+  if @version + 1 == open_end { out_of_versions() }
 
   // This comes first, so that the batch can reuse the nodes.
   @prune(pruning_per_change * batch.size)
@@ -182,6 +190,8 @@ pub fn VersionedMap.apply(edit self, take batch: List<Change<K, V>>) -> ignorabl
 // no more than `limit` of them, and returns the number that are still waiting.
 pub fn VersionedMap.prune(edit self, limit: Int = Int.max_value()) -> ignorable Size {
   require limit >= 0
+  claim never panics
+  claim terminates
   claim @keeps_pinned_versions(old self)
   claim @version == old @version and @size == old @size and @keeps_version(old self, @version)
   claim result == @pins.backlog_size() == max((old @pins).backlog_size() - limit, 0)
@@ -208,6 +218,8 @@ pub fn VersionedMap.prune(edit self, limit: Int = Int.max_value()) -> ignorable 
   @pins.backlog_size()
 }
 
+fn out_of_versions() -> never { panic("the map has run out of versions") }
+
 fn VersionedMap.value_at(self, version: Version, key: K) -> read V? {
   from self
   claim if result is some(value) { @has_entry(version, key, value) }
@@ -230,6 +242,7 @@ fn VersionedMap.find_gap(self, version: Version, key: K) -> Gap {
 
 // Returns the revision that follows a gap, if it's this key's and the version sees it.
 fn VersionedMap.revision_after(self, gap: Gap, version: Version, key: K) -> NodeId? {
+  proved require @revisions.is_gap(gap)
   claim if result is some(id) { @gives(version, key, id) }
   claim if @is_ordered() and @is_gap_for(gap, version, key) { result == @node_in(version, key) }
 

@@ -269,8 +269,10 @@ type Search = get | get_at | scan | put | delete
 
 // Searches for each key once for each snapshot, where snapshot n gives every key the value n.
 fn search_all(edit map: VersionedMap<Int, Int>, search: Search, snapshots: [Snapshot], limit: Int) {
+  tested claim KeyOrder.compare.calls.size <= limit
+
   // Counting links too catches a walk through a key's versions that compares no keys.
-  tested claim KeyOrder.compare.calls.size <= limit and nodes.Nodes.link.calls.size <= 2 * limit
+  tested claim nodes.Nodes.link.calls.size + nodes.Nodes.lowest_link.calls.size <= 2 * limit
 
   key_count = map.size
   for n, snapshot in snapshots {

@@ -71,8 +71,17 @@ pub fn Nodes.height(self, id: NodeId) -> Height { @slots[id].height }
 
 pub fn Nodes.back(self, id: NodeId) -> NodeId { @slots[id].back }
 
-pub fn Nodes.link(self, id: NodeId, level: Level) -> NodeId {
-  claim if level < @levels(id) { result == @next(id, level) }
+// Every node has this link, so it can be read from any id that a cursor brings.
+pub fn Nodes.lowest_link(self, id: NodeId) -> NodeId {
+  claim result == @next(id, 0)
+
+  @slots[id].links[0]
+}
+
+internal fn Nodes.link(self, id: NodeId, level: Level) -> NodeId {
+  proved require level < @levels(id)
+  claim never panics
+  claim result == @next(id, level)
 
   node = @slots[id]
   if level < inline_levels { return node.links[level] }
@@ -80,13 +89,13 @@ pub fn Nodes.link(self, id: NodeId, level: Level) -> NodeId {
 }
 
 // Makes one node follow another on a level.
-pub fn Nodes.join(edit self, id: NodeId, next: NodeId, level: Level) {
+internal fn Nodes.join(edit self, id: NodeId, next: NodeId, level: Level) {
+  proved require level < @levels(id) and level < @levels(next)
+  claim never panics
   claim @has_same_nodes(old self)
-  claim if level < @levels(id) {
-    @next(id, level) == next and every other: NodeId {
-      every at in 0..max_height {
-        (other == id and at == level) or @next(other, at) == (old self).next(other, at)
-      }
+  claim @next(id, level) == next and every other: NodeId {
+    every at in 0..max_height {
+      (other == id and at == level) or @next(other, at) == (old self).next(other, at)
     }
   }
 
@@ -144,7 +153,6 @@ pub spec fn Nodes.stored(self, id: NodeId) -> T? {
 
 // A node's height, or 0 if there's no such node.
 pub spec fn Nodes.levels(self, id: NodeId) -> Int {
-  opaque
   if Int(id) < @slots.size { Int(@slots[id].height) } else { 0 }
 }
 

@@ -1,6 +1,8 @@
 // Laws about any number of calls. This file is only here for its proofs, and users can't import it.
 
-import ./mvmap { Bound, Change, Snapshot, VersionedMap, kept_version_reads_the_same, natural_order }
+import ./mvmap {
+  Bound, Change, Cursor, Snapshot, VersionedMap, kept_version_reads_the_same, natural_order,
+}
 
 pub type Numbers = VersionedMap<Int, Int>
 
@@ -103,6 +105,14 @@ pub fn scan_while_calling(
     entry = cursor.next(map) else return entries
     entries.push((entry.key, entry.value))
   }
+}
+
+// A cursor's step doesn't panic on the map that the cursor came from.
+pub fn take_step(edit cursor: Cursor<Int>, map: Numbers) {
+  proved require cursor.rests_on(map)
+  claim never panics
+
+  _ = cursor.next(map)
 }
 
 spec fn is_ascending(map: Numbers, entries: [(Int, Int)]) -> Bool {

@@ -56,13 +56,15 @@ pub fn SkipList.replace(edit self, id: NodeId, take item: T) {
 pub fn SkipList.after(self, id: NodeId) -> NodeId? {
   claim if @rank(id) >= 0 { @is_first_after(@rank(id), result) }
 
-  next = @nodes.link(id, 0)
+  next = @nodes.lowest_link(id)
   if next == head { none } else { next }
 }
 
 // Returns the node that follows a gap, or none if the gap is at the end.
-pub fn SkipList.after_gap(self, gap: Gap) -> NodeId? {
-  claim if @is_gap(gap) { @is_first_after(@place(gap), result) }
+internal fn SkipList.after_gap(self, gap: Gap) -> NodeId? {
+  proved require @is_gap(gap)
+  claim never panics
+  claim @is_first_after(@place(gap), result)
 
   @after(gap.before[0])
 }
@@ -93,6 +95,12 @@ pub fn SkipList.find_gap(self, is_before: fn(T) -> Bool) -> Gap {
         @is_last_up_to(@rank(at), before[above], above)
       }
 
+      decreases @size - @rank(at)
+
+      // This step stays within the gaps that were found on the levels above.
+      prove @follows(at, next, level) and @rank(at) < @rank(next)
+      prove level + 1 == @height or (@follows(before[level + 1], limit, level + 1))
+      prove limit == head or @rank(next) < @rank(limit)
       at = next
       next = @nodes.link(at, level)
     }
@@ -117,6 +125,7 @@ internal fn SkipList.insert(edit self, gap: Gap, take item: T) -> NodeId {
 
   spec was = self
   spec place = @place(gap)
+  proof pigeonhole_in_range(@order, each => Int(each), 0, 1 << 32)
   id = @nodes.add(item)
   @size += 1
 
@@ -171,6 +180,8 @@ internal fn SkipList.insert(edit self, gap: Gap, take item: T) -> NodeId {
 // Drops an item, in expected constant time.
 internal fn SkipList.remove(edit self, id: NodeId) {
   proved require @has(id)
+  claim never panics
+  claim terminates
   claim @stored(id) is none and @changed_only(old self, id)
   claim every other: NodeId {
     rank = (old self).rank(other)
@@ -186,7 +197,12 @@ internal fn SkipList.remove(edit self, id: NodeId) {
 
     while @nodes.link(previous, level) != id {
       invariant was.is_on(previous, level) and was.rank(previous) < was.rank(id)
+      invariant level < @nodes.levels(previous) and level < @nodes.levels(id)
+      invariant @nodes.next(previous, level) == was.nodes.next(previous, level)
+      decreases was.rank(id) - was.rank(previous)
 
+      prove was.follows(previous, @nodes.next(previous, level), level)
+      prove was.rank(previous) < was.rank(@nodes.next(previous, level)) <= was.rank(id)
       previous = @nodes.link(previous, level)
     }
 

@@ -72,6 +72,7 @@ fn VersionedMap.insert(edit self, gap: Gap, take key: K, take value: V) {
     lifetime: Lifetime { first: @version, end: open_end },
   })
 
+  proof pigeonhole_in_range(@present.keys(), each => Int(each), 0, 1 << 32)
   @size += 1
   @present = proof_only(@present.with_key(id))
 }
@@ -103,6 +104,7 @@ fn VersionedMap.discard(edit self, id: NodeId) {
     keys_are_unique(old self, @version)
   }
 
+  prove @present.without(id).size() == @size - 1
   @revisions.remove(id)
   @size -= 1
   @present = proof_only(@present.without(id))
