@@ -136,7 +136,11 @@ pub fn VersionedMap.release(edit self, snapshot: Snapshot) fails Refusal {
 pub fn VersionedMap.snapshot_count(self) -> Size { @pins.count() }
 
 // The number of values in memory, including the old ones.
-pub fn VersionedMap.stored_count(self) -> Size { @revisions.size }
+pub fn VersionedMap.stored_count(self) -> Size {
+  claim result == @revisions.ids().count(id => @revisions.has(id))
+
+  @revisions.size
+}
 
 // Makes a batch's changes, in order, as one new version, and returns that version. A batch that
 // might not fit is refused before anything is changed. Each batch also does a little pruning.
