@@ -70,6 +70,4 @@ pub proof fn kept_version_reads_the_same<K: Owned, V: Owned>(
         and every key: K { cursor.is_ahead(map, key) == cursor.is_ahead(before, key) }
     }
   }
-
-  same_revisions_give_same_entries(map, version, before, version)
 }

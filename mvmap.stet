@@ -213,7 +213,6 @@ pub fn VersionedMap.prune(edit self, limit: Int = Int.max_value()) -> ignorable 
     invariant @pins.backlog_size() == (old @pins).backlog_size() - done
     invariant are_tracked(@revisions, @pins, @version)
     invariant if @order.is_total() { are_sorted(@revisions, @order) }
-    invariant @keeps_pinned_versions(old self) and @keeps_version(old self, @version)
 
     id = @pins.next_in_backlog() else break
     if not @pins.hold(id, @revisions.item(id).lifetime) { @revisions.remove(id) }

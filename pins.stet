@@ -165,6 +165,7 @@ internal fn Pins.hold(edit self, id: NodeId, lifetime: Lifetime) -> Bool {
 
   holder = @newest_within(lifetime) else return false
   edit held = @live.get(holder) else panic("the pin was just found")
+  prove held.count_of(id) == 0
   held.push(id)
   @holders = proof_only(@holders.with_entry(id, holder))
   true

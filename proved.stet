@@ -81,12 +81,17 @@ pub fn scan_while_calling(
     invariant cursor.snapshot == snapshot and map.is_live(snapshot) and cursor.rests_on(map)
     invariant map.has_same_order(original)
       and map.has_same_entries(snapshot.version, original, original.version)
+
+    // The entries so far are in order.
     invariant is_ascending(original, entries)
+
+    // Each is one of the copy's, and in the range.
     invariant every entry in entries {
       original.is_within(entry.0, low, high)
         and original.entry_in(original.version, entry.0) == entry
     }
 
+    // The cursor is past all of them, and past no other that it has to yield.
     invariant every key: Int {
       if cursor.is_ahead(map, key) {
         original.is_within(key, low, high)

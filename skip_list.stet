@@ -197,12 +197,9 @@ internal fn SkipList.remove(edit self, id: NodeId) {
 
     while @nodes.link(previous, level) != id {
       invariant was.is_on(previous, level) and was.rank(previous) < was.rank(id)
-      invariant level < @nodes.levels(previous) and level < @nodes.levels(id)
-      invariant @nodes.next(previous, level) == was.nodes.next(previous, level)
       decreases was.rank(id) - was.rank(previous)
 
       prove was.follows(previous, @nodes.next(previous, level), level)
-      prove was.rank(previous) < was.rank(@nodes.next(previous, level)) <= was.rank(id)
       previous = @nodes.link(previous, level)
     }
 
@@ -210,8 +207,6 @@ internal fn SkipList.remove(edit self, id: NodeId) {
     prove was.nodes.next(previous, level) == id and was.follows(previous, id, level)
     prove every other: NodeId {
       if was.is_on(other, level) and was.nodes.next(other, level) == id { other == previous }
-    } by {
-      prove was.follows(other, id, level)
     }
 
     @nodes.join(previous, @nodes.link(id, level), level)

@@ -101,7 +101,6 @@ fn VersionedMap.discard(edit self, id: NodeId) {
   claim @keeps_pinned_versions(old self)
   claim if @is_ordered() { @changed_only(old self, (old self).key_at(id), none) } by {
     keys_are_unique(self, @version)
-    keys_are_unique(old self, @version)
   }
 
   prove @present.without(id).size() == @size - 1
