@@ -17,3 +17,5 @@
 - A scan whose low bound comes after its high bound yields nothing. The bounds follow the map's comparison.
 - A cursor that has reached its end keeps returning none, until its snapshot is released. Then it's refused like any other.
 - A negative limit for `prune` is the caller's bug, and panics.
+- Room is counted before a batch prunes or deletes anything, and a put needs room even if its key is there. So a full map refuses puts until a batch of deletes or a call of `prune` frees some values.
+- The last version is 2^63 - 2. A batch after that panics.

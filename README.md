@@ -63,13 +63,34 @@ test/large.stet prints these times, here in nanoseconds on one machine, for a mi
 | Prune a value | 40 | 150 |
 
 ## What's proved
-- No batch, pruning, new snapshot or release of another snapshot adds to, removes from or changes the stored keys and values that a pinned snapshot sees. So it sees no part of a later batch.
-- Pruning doesn't change the stored keys and values that the present sees either. That rests on a check at run time, for each value that it looks at.
-- Whatever a lookup or a cursor returns is a stored entry that its version sees.
-- A snapshot can be read exactly while it's pinned. Once it's released it's refused for good, and releasing it unpins no other.
-- A batch either adds exactly one to the version, or is refused for lack of room and changes nothing.
+A sentence with a star assumes that the comparison is a total order. That's proved of `natural_order` for Int and Text.
 
-The proofs are checked for maps from Int or Text to Int, in their natural order. They're about calls that return, and don't rule out a panic.
+- **A cursor yields exactly what a copy taken at its snapshot would:** each entry in its range, once and in order, and nothing else. That holds whatever batches, pruning, snapshots and releases of other snapshots come before or between its steps. A lookup in a snapshot gives what that copy would too.\*
+- **A batch is all or nothing.** If it's accepted, it adds exactly one to the version. In the new version, each key has what the batch's last change to it says, and every other key is as it was.\* No earlier snapshot sees any of it. It's refused just when it has more puts than there's room for, and then nothing changes.
+- **Pruning** doesn't change the stored keys and values that the present or any pinned snapshot sees. When `prune` returns 0, which it does if it's given no limit, every stored value is seen by one of those.
+- **A snapshot can be read exactly while it's pinned.** Once it's released it's refused for good, and releasing it unpins no other.
+- **`size`** is the number of keys that `get` finds,\* and `stored_count()` is the number of stored values.
+- **The skip list** links its nodes in order on every level, whatever the comparison says.
+- **`get`, `get_at`, `scan`, `cursor.next`, `release`, `prune` and `apply` always end, and don't panic,** apart from the cases under "What's checked at run time".
+
+The laws about several calls are in proved.stet, and definitions.stet and cursor.stet define the words that the claims use.
+
+### Where the proofs stop
+- They're checked for maps from Int to Int, with any comparison. The claims about a single call are also checked for Text keys in their natural order. Other types run the same code, and your program only proves the claims again if one of its own relies on them.
+- They take a cursor to be used with the map that made it. They say nothing of a comparison that panics or never returns, or of running out of memory.
+- They assume the claims of Stet's own libraries.
+- They say nothing about time, or about how soon old values are freed without a call to `prune`.
+
+## What's checked at run time
+These panic:
+- A negative limit for `prune`.
+- Running out of numbers for versions or snapshots, after about 2^63 of either.
+- A new node whose number, or whose upper links' position, doesn't fit in 32 bits. `Full` is there to keep a map from getting that far, but that it does isn't proved.
 
 ## What's only tested
-The proofs say nothing about the skip list's links. So it's only tested that a lookup finds every key that's there, that a cursor yields its whole range once and in order, that all of a batch's changes take effect, and that a full pruning leaves only what someone can see. tests/model.tests checks those against a plain version that copies the whole map for each snapshot. Other tests check the links on every level, the number of comparisons in a search, and that memory stays bounded without calls to `prune`.
+- **That finding a key takes logarithmic time, however many versions are kept.** A test counts the comparisons and the links that `get`, `get_at`, a cursor's first step, a put and a delete take, with up to 1,024 versions of a key. On average they have to stay within 2 log2 n comparisons, for n stored values.
+- That a scan doesn't pay for entries beyond its range, and that the map works with a million keys (test/large.stet).
+- That memory stays bounded without calls to `prune`, and that freed nodes are reused.
+- `snapshot_count()`, and that another map's snapshot is refused as `:other_map`.
+
+tests/model.tests also checks the whole package against a plain version that copies the map for each snapshot. The tests of `Full` lower the map's capacity to a few values, so no test reaches the real limit.
