@@ -1,7 +1,7 @@
 // Floats are the only keys that natural_order doesn't put in a total order, since a NaN is neither
 // less than, equal to nor greater than anything.
 
-import mvmap { VersionedMap, natural_order }
+import mvmap { Change, Snapshot, VersionedMap, natural_order }
 
 const nan = 0.0 / 0.0
 
@@ -13,4 +13,71 @@ test "putting a NaN hides no key from a snapshot or from the present" {
   for n in 0..10 {
     expect map.get_at(snapshot, F64(n)) == n and map.get(F64(n)) == n
   }
+}
+
+table Score     | number: F64 {
+  lowest        | -F64.infinity()
+  negative_zero | -0.0
+  zero          | 0.0
+  one           | 1.0
+  highest       | F64.infinity()
+  missing       | nan
+}
+
+// A key has two scores, so a NaN can be in the part that decides or the part that breaks a tie.
+type Scores = (Score, Score)
+type Pair = (F64, F64)
+type Entries = List<(Pair, Int)>
+
+fn key_of(scores: Scores) -> Pair { (scores.0.number, scores.1.number) }
+
+// What a batch makes of a plain list of entries.
+fn entries_after(take entries: Entries, batch: [Change<Pair, Int>]) -> Entries {
+  for change in batch {
+    match change {
+      :put(key, value) => {
+        entries.retain(entry => entry.0 != key)
+        entries.push((key, value))
+      }
+      :delete(key) => entries.retain(entry => entry.0 != key)
+    }
+  }
+
+  entries
+}
+
+fn expect_entries(map: VersionedMap<Pair, Int>, snapshot: Snapshot, entries: Entries) {
+  for first in Score.all {
+    for second in Score.all {
+      key = key_of((first, second))
+      expected = entries.first_where(entry => entry.0 == key).map(entry => entry.1)
+      expect map.get_at(snapshot, key) == expected
+    }
+  }
+
+  var cursor = map.scan(snapshot), scanned = Entries()
+  while cursor.next(map) is some(entry) { scanned.push((entry.key, entry.value)) }
+  expect scanned == entries.sorted()
+}
+
+test "every version reads back as the batches that were accepted, whatever floats are in them" (
+  seed: Int,
+  batches: List<List<Change<Scores, Int>>>,
+) {
+  var map = VersionedMap<Pair, Int>.new(natural_order, seed)
+  var present = Entries(), copies = List<(Snapshot, Entries)>()
+  for changes in batches {
+    batch: List<Change<Pair, Int>> = changes.map(change => match change {
+      :put(scores, value) => :put(key_of(scores), value)
+      :delete(scores) => :delete(key_of(scores))
+    })
+
+    is_accepted = (map.apply(batch) > 0) catch _ { false }
+    expect is_accepted or changes.any(change => change is :put((:missing, _) | (_, :missing), _))
+    if is_accepted { present = entries_after(present, batch) }
+    expect map.size == present.size
+    copies.push((map.snapshot(), present))
+  }
+
+  for (snapshot, entries) in copies { expect_entries(map, snapshot, entries) }
 }
