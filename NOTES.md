@@ -14,6 +14,7 @@
 ## Other rules that a user would notice
 - An empty batch makes a version too, and deleting a key that isn't there is no error.
 - When a put's key compares equal to a stored one but is spelled differently, the new version has the put's spelling.
+- Under `natural_order`, looking up or deleting a NaN finds nothing, and as a scan's bound it comes before every number. Only putting one is refused.
 - A scan whose low bound comes after its high bound yields nothing. The bounds follow the map's comparison.
 - A cursor that has reached its end keeps returning none, until its snapshot is released. Then it's refused like any other.
 - A negative limit for `prune` is the caller's bug, and panics.

@@ -39,7 +39,8 @@ demo/main.stet is a longer example.
 | `snapshot_count()`, `stored_count()` | The snapshots that are still pinned, and the values in memory, including old ones. |
 
 - **Keys and values** can be of any types that own their data. They're never copied: reads borrow them from the map.
-- **The comparison** is a named function that returns a negative number, 0 or a positive number. It has to be a total order. `natural_order` uses the type's own `<`, which isn't one for a NaN.
+- **The comparison** is a named function that returns a negative number, 0 or a positive number. It has to be a total order. `natural_order` uses the type's own `<`.
+- **A key has to compare equal to itself,** which under `natural_order` rules out one that is or holds a NaN. A batch that puts such a key fails with `UnorderedKey`, and changes nothing.
 - **Give each map its own seed.** It sets the skip list's heights, and it's how a map refuses another's snapshots and cursors, with `:other_map`. Maps with the same seed, such as a map and its copy, can't tell, and mixing theirs up may give wrong answers or panic.
 - **Release each snapshot,** since dropping one doesn't. Snapshots and cursors are plain values. A copy of a cursor goes on by itself, and a copy of a snapshot is the same snapshot.
 - **A map holds up to 2^32 - 1 values,** including old ones. A batch with more puts than there's room left fails with `Full`, and changes nothing.
@@ -66,7 +67,7 @@ test/large.stet prints these times, here in nanoseconds on one machine, for a mi
 A sentence with a star assumes that the comparison is a total order. That's proved of `natural_order` for Int and Text.
 
 - **A cursor yields exactly what a copy taken at its snapshot would:** each entry in its range, once and in order, and nothing else. That holds whatever batches, pruning, snapshots and releases of other snapshots come before or between its steps. A lookup in a snapshot gives what that copy would too.\*
-- **A batch is all or nothing.** If it's accepted, it adds exactly one to the version. In the new version, each key has what the batch's last change to it says, and every other key is as it was.\* No earlier snapshot sees any of it. It's refused just when it has more puts than there's room for, and then nothing changes.
+- **A batch is all or nothing.** If it's accepted, it adds exactly one to the version. In the new version, each key has what the batch's last change to it says, and every other key is as it was.\* No earlier snapshot sees any of it. It's refused just when it has more puts than there's room for, or puts a key that doesn't compare equal to itself, and then nothing changes.
 - **Pruning** doesn't change the stored keys and values that the present or any pinned snapshot sees. When `prune` returns 0, which it does if it's given no limit, every stored value is seen by one of those.
 - **A snapshot can be read exactly while it's pinned.** Once it's released it's refused for good, and releasing it unpins no other.
 - **`size`** is the number of keys that `get` finds,\* and `stored_count()` is the number of stored values.
@@ -90,6 +91,7 @@ These panic:
 ## What's only tested
 - **That finding a key takes logarithmic time, however many versions are kept.** A test counts the comparisons and the links that `get`, `get_at`, a cursor's first step, a put and a delete take, with up to 1,024 versions of a key. On average they have to stay within 2 log2 n comparisons, for n stored values.
 - That a scan doesn't pay for entries beyond its range, and that the map works with a million keys (test/large.stet).
+- That float keys give the right answers under `natural_order`. The starred sentences don't cover them, since a NaN keeps that from being a total order.
 - That memory stays bounded without calls to `prune`, and that freed nodes are reused.
 - `snapshot_count()`, and that another map's snapshot is refused as `:other_map`.
 

@@ -26,6 +26,16 @@ Full is Shown {
   fn text(self) -> Text { "the map has no room for this batch" }
 }
 
+// The comparison says that a put's key isn't equal to itself, as natural_order does of a NaN. Such
+// a key has no place in the order, and storing it would hide other keys from searches.
+pub data UnorderedKey {}
+
+UnorderedKey is Shown {
+  fn text(self) -> Text {
+    "this batch puts a key that isn't equal to itself, such as a NaN"
+  }
+}
+
 // A change leaves at most one old revision behind, so pruning at this pace gains on the writes.
 const pruning_per_change = 2
 
@@ -143,14 +153,21 @@ pub fn VersionedMap.stored_count(self) -> Size {
 }
 
 // Makes a batch's changes, in order, as one new version, and returns that version. A batch that
-// might not fit is refused before anything is changed. Each batch also does a little pruning.
+// might not fit, or that puts a key such as a NaN, is refused before anything is changed. Each
+// batch also does a little pruning.
 pub fn VersionedMap.apply(edit self, take batch: List<Change<K, V>>) -> ignorable Version
-    fails Full {
+    fails Full | UnorderedKey {
   spec put_count = (old batch).count(change => change is :put(_, _))
+  spec fits = (old self).stored_count() + put_count <= old @capacity
+  spec has_unordered_key = any change in old batch {
+    change is :put(key, _) and (old self).compare(key, key) != 0
+  }
 
   claim never panics except [out_of_versions, nodes.Nodes.add_slot]
   claim terminates
-  claim fails == ((old self).stored_count() + put_count > @capacity)
+  claim (fails Full) == not fits
+  claim (fails UnorderedKey) == (fits and has_unordered_key)
+  claim if @is_ordered() { succeeds == fits }
   claim if succeeds { result == @version == old @version + 1 } else { identical(self, old self) }
 
   // The new version has all of the batch's changes, and no others.
@@ -164,6 +181,9 @@ pub fn VersionedMap.apply(edit self, take batch: List<Change<K, V>>) -> ignorabl
   claim @keeps_pinned_versions(old self)
 
   if batch.count(change => change is :put(_, _)) > @capacity - @stored_count() { fail Full {} }
+  if batch.any(change => change is :put(key, _) and @order.compare(key, key) != 0) {
+    fail UnorderedKey {}
+  }
 
   if @version + 1 == open_end { out_of_versions() }
 

@@ -261,6 +261,7 @@ test "old values take up room until they're pruned, and a refused batch prunes n
 
 test "each failure says what went wrong" {
   expect "{Full {}}" == "the map has no room for this batch"
+  expect "{UnorderedKey {}}" == "this batch puts a key that isn't equal to itself, such as a NaN"
   expect "{Refusal.released}" == "the snapshot has been released"
   expect "{Refusal.other_map}" == "the snapshot belongs to another map"
 }

@@ -11,7 +11,7 @@ const snapshot_count = 100_000
 
 data WrongAnswer { part: Text }
 
-fn timed(part: Str, count: Int, is_right: fn() -> Bool fails mvmap.Refusal | mvmap.Full) {
+fn timed<E>(part: Str, count: Int, is_right: fn() -> Bool fails E) {
   start = Clock.monotonic()
   if not is_right() { fail WrongAnswer { part } }
   nanoseconds = (Clock.monotonic() - start).micros() * 1000 / count

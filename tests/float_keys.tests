@@ -1,7 +1,7 @@
 // Floats are the only keys that natural_order doesn't put in a total order, since a NaN is neither
 // less than, equal to nor greater than anything.
 
-import mvmap { Change, Snapshot, VersionedMap, natural_order }
+import mvmap { Change, Snapshot, UnorderedKey, VersionedMap, natural_order }
 
 const nan = 0.0 / 0.0
 
@@ -13,6 +13,22 @@ test "putting a NaN hides no key from a snapshot or from the present" {
   for n in 0..10 {
     expect map.get_at(snapshot, F64(n)) == n and map.get(F64(n)) == n
   }
+}
+
+test "a batch that puts a NaN is refused whole, even by an empty map" {
+  var map = VersionedMap<F64, Int>.new(natural_order, seed: 1)
+  expect map.apply([:put(nan, 1)]) fails UnorderedKey {}
+  expect map.apply([:put(1.0, 1), :put(nan, 2)]) fails UnorderedKey {}
+  expect map.version == 0 and map.stored_count() == 0
+}
+
+test "a NaN as a scan's bound comes before every key" {
+  var map = VersionedMap<F64, Int>.new(natural_order, seed: 1)
+  map.apply([:put(-F64.infinity(), 1), :put(0.0, 2)])
+  snapshot = map.snapshot()
+  var above = map.scan(snapshot, low: :exclusive(nan))
+  var below = map.scan(snapshot, high: :inclusive(nan))
+  expect above.next(map)?.value == 1 and below.next(map) is none
 }
 
 table Score     | number: F64 {
