@@ -164,6 +164,7 @@ pub fn VersionedMap.apply(edit self, take batch: List<Change<K, V>>) -> ignorabl
   }
 
   claim never panics except [out_of_versions, nodes.Nodes.add_slot]
+  claim before out_of_versions() { old @version == (1 << 63) - 2 }
   claim terminates
   claim (fails Full) == not fits
   claim (fails UnorderedKey) == (fits and has_unordered_key)

@@ -259,6 +259,16 @@ test "old values take up room until they're pruned, and a refused batch prunes n
   expect map.apply([:put("bee", 3)]) == 3
 }
 
+test "the last version is read like any other" {
+  var map = VersionedMap { ..new_map(), version: Int.max_value() - 3 }
+  map.apply([:put("ant", 1), :put("bee", 2)])
+  earlier = map.snapshot()
+  expect map.apply([:put("ant", 3)]) == Int.max_value() - 1
+  last = map.snapshot()
+  expect rest(map.scan(earlier), map) == "ant=1 bee=2"
+  expect rest(map.scan(last), map) == "ant=3 bee=2"
+}
+
 test "each failure says what went wrong" {
   expect "{Full {}}" == "the map has no room for this batch"
   expect "{UnorderedKey {}}" == "this batch puts a key that isn't equal to itself, such as a NaN"

@@ -112,9 +112,10 @@ pub fn scan_while_calling(
   }
 }
 
-// A cursor's step doesn't panic on the map that the cursor came from.
+// A cursor's step doesn't panic on the map that the cursor came from, even once its snapshot has
+// been released and its node freed.
 pub fn take_step(edit cursor: Cursor<Int>, map: Numbers) {
-  proved require cursor.rests_on(map)
+  proved require if map.is_live(cursor.snapshot) { cursor.rests_on(map) }
   claim never panics
 
   _ = cursor.next(map)
