@@ -92,7 +92,7 @@ These panic:
 - **That finding a key takes logarithmic time, however many versions are kept.** A test counts the comparisons and the links that `get`, `get_at`, a cursor's first step, a put and a delete take, with up to 1,024 versions of a key. On average they have to stay within 2 log2 n comparisons, for n stored values.
 - That a scan doesn't pay for entries beyond its range, and that the map works with a million keys (test/large.stet).
 - That float keys give the right answers under `natural_order`. The starred sentences don't cover them, since a NaN keeps that from being a total order.
-- That memory stays bounded without calls to `prune`, and that freed nodes are reused.
+- That a batch prunes two values for each change, that memory stays bounded without calls to `prune`, and that freed nodes are reused.
 - `snapshot_count()`, and that another map's snapshot is refused as `:other_map`.
 
 tests/model.tests also checks the whole package against a plain version that copies the map for each snapshot. The tests of `Full` lower the map's capacity to a few values, so no test reaches the real limit.

@@ -196,6 +196,19 @@ test "pruning stops at its limit, and has nothing to do for a snapshot that's st
   expect map.prune() == 0 and map.stored_count() == 0
 }
 
+test "a batch prunes two waiting values for each of its changes, and no more" {
+  var map = new_map()
+  map.apply(List.filled_by(10, n => :put("{n}", n)))
+  snapshot = map.snapshot()
+  map.apply(List.filled_by(10, n => :delete("{n}")))
+  map.release(snapshot)
+
+  change_count = each(0..=6)
+  change: Change<Text, Int> = each(:put("ant", 1), :delete("ant"))
+  map.apply(List.filled(change_count, change))
+  expect map.prune(0) == max(10 - 2 * change_count, 0)
+}
+
 test "memory stays bounded for a caller who never prunes" {
   var map = new_map()
   for tick in 0..100 {

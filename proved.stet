@@ -136,6 +136,13 @@ pub fn prune_then_look_up(edit map: Numbers, limit: Size, key: Int) -> Int? {
   map.get(key)
 }
 
+// With no limit, pruning always catches up.
+pub fn prune_everything(edit map: Numbers) -> Size {
+  claim result == 0
+
+  map.prune()
+}
+
 // The laws above ask for a total order, and natural_order is one.
 pub fn natural_maps(seed: i128) -> (Numbers, VersionedMap<Text, Int>) {
   claim result.0.is_ordered() and result.1.is_ordered()
