@@ -93,6 +93,6 @@ These panic:
 - That a scan doesn't pay for entries beyond its range, and that the map works with a million keys (test/large.stet).
 - That float keys give the right answers under `natural_order`. The starred sentences don't cover them, since a NaN keeps that from being a total order.
 - That a batch prunes two values for each change, that memory stays bounded without calls to `prune`, and that freed nodes are reused.
-- `snapshot_count()`, and that another map's snapshot is refused as `:other_map`.
+- `snapshot_count()`, that the seed decides the heights, and that another map's snapshot is refused as `:other_map`.
 
 tests/model.tests also checks the whole package against a plain version that copies the map for each snapshot. The tests of `Full` lower the map's capacity to a few values, so no test reaches the real limit.

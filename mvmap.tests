@@ -289,6 +289,27 @@ test "each failure says what went wrong" {
   expect "{Refusal.other_map}" == "the snapshot belongs to another map"
 }
 
+// The number of revisions that a search for each key tests, which depends on the nodes' heights.
+fn search_lengths(seed: Int) -> List<Int> {
+  var map = VersionedMap<Int, Int>.new(natural_order, seed)
+  map.apply(List.filled_by(100, key => :put(key, 0)))
+  List.filled_by(map.size, key => {
+    var length = 0
+    _ = map.revisions.find_gap(revision => {
+      length += 1
+      revision.key < key
+    })
+
+    length
+  })
+}
+
+test "the seed decides the skip list's heights" {
+  seed = each(0..3)
+  other = each(0..3)
+  expect (search_lengths(seed) == search_lengths(other)) == (seed == other)
+}
+
 type Search = get | get_at | scan | put | delete
 
 // Searches for each key once for each snapshot, where snapshot n gives every key the value n.
