@@ -71,6 +71,7 @@ A sentence with a star assumes that the comparison is a total order. That's prov
 - **Pruning** doesn't change the stored keys and values that the present or any pinned snapshot sees. When `prune` returns 0, which it does if it's given no limit, every stored value is seen by one of those.
 - **A snapshot can be read exactly while it's pinned.** Once it's released it's refused for good, and releasing it unpins no other.
 - **`size`** is the number of keys that `get` finds,\* and `stored_count()` is the number of stored values.
+- **A map never holds more than 2^32 - 1 values,** so every node's number fits in 32 bits.
 - **The skip list** links its nodes in order on every level, whatever the comparison says.
 - **`get`, `get_at`, `scan`, `cursor.next`, `release`, `prune` and `apply` always end, and don't panic,** apart from the cases under "What's checked at run time".
 
@@ -86,7 +87,7 @@ The laws about several calls are in proved.stet, and definitions.stet and cursor
 These panic:
 - A negative limit for `prune`.
 - Running out of numbers for versions or snapshots, after about 2^63 of either.
-- A new node whose number, or whose upper links' position, doesn't fit in 32 bits. `Full` is there to keep a map from getting that far, but that it does isn't proved.
+- Needing more than 2^32 links above the skip list's third level. That depends on the random heights, and a full map is expected to need about 2% of that.
 
 ## What's only tested
 - **That finding a key takes logarithmic time, however many versions are kept.** A test counts the comparisons and the links that `get`, `get_at`, a cursor's first step, a put and a delete take, with up to 1,024 versions of a key. On average they have to stay within 2 log2 n comparisons, for n stored values.

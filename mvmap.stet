@@ -64,6 +64,7 @@ pub type VersionedMap<K: Owned, V: Owned> {
   claim @version < open_end and are_tracked(@revisions, @pins, @version)
   claim if @order.is_total() { are_sorted(@revisions, @order) }
   claim @size == @present.size() and every id: NodeId { @present.has(id) == @sees(@version, id) }
+  claim @revisions.size <= @capacity <= nodes.max_items
   claim every pub method { @capacity == old @capacity and @has_same_order(old self) }
 
 // Compares keys by their type's own `<`.
@@ -163,7 +164,7 @@ pub fn VersionedMap.apply(edit self, take batch: List<Change<K, V>>) -> ignorabl
     change is :put(key, _) and (old self).compare(key, key) != 0
   }
 
-  claim never panics except [out_of_versions, nodes.Nodes.add_slot]
+  claim never panics except [out_of_versions, nodes.out_of_upper_links]
   claim before out_of_versions() { old @version == (1 << 63) - 2 }
   claim terminates
   claim (fails Full) == not fits
@@ -196,6 +197,7 @@ pub fn VersionedMap.apply(edit self, take batch: List<Change<K, V>>) -> ignorabl
   for done, change in take batch {
     // The changes only affect the new version, which no snapshot can have pinned yet.
     invariant @keeps_pinned_versions(old self) and @is_present_unpinned()
+    invariant @revisions.size + (old batch)[done..].count(each => each is :put(_, _)) <= @capacity
     invariant if @is_ordered() {
       every key: K {
         identical(@entry_in(@version, key), (old self).entry_after((old batch)[..done], key))

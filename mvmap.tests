@@ -234,7 +234,11 @@ test "memory stays bounded when nested snapshots are released from the inside ou
 }
 
 // The real capacity would take hundreds of gigabytes to reach.
-fn small_map(capacity: Size) -> VersionedMap<Text, Int> { VersionedMap { ..new_map(), capacity } }
+fn small_map(capacity: Size) -> VersionedMap<Text, Int> {
+  require capacity <= nodes.max_items
+
+  VersionedMap { ..new_map(), capacity }
+}
 
 test "a batch that just fits is made, and one with another put is refused whole" {
   var map = small_map(3)

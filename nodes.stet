@@ -54,6 +54,7 @@ pub type Nodes<T: Owned> {
 pub fn Nodes.new(seed: i128) -> Nodes<T> {
   claim every id: NodeId { result.stored(id) is none }
   claim every level in 0..max_height { result.next(head, level) == head }
+  claim result.used_count() == 0
 
   Nodes {
     slots: [Node { item: none, height: max_height }],
@@ -113,7 +114,9 @@ internal fn Nodes.join(edit self, id: NodeId, next: NodeId, level: Level) {
 }
 
 // Puts an item in a node that had none. That node's links are left for the caller to set.
-pub fn Nodes.add(edit self, take item: T) -> NodeId {
+internal fn Nodes.add(edit self, take item: T) -> NodeId {
+  proved require @used_count() < max_items
+  claim @used_count() == (old self).used_count() + 1
   claim result != head and (old self).stored(result) is none
   claim identical(@stored(result), some(old item))
   claim @changed_only(old self, result)
@@ -127,6 +130,7 @@ pub fn Nodes.add(edit self, take item: T) -> NodeId {
 pub fn Nodes.free(edit self, id: NodeId) {
   require @slots[id].item is not none
   claim @stored(id) is none and @changed_only(old self, id)
+  claim @used_count() == (old self).used_count() - 1
 
   @slots[id].item = none
   @vacant.push(id)
@@ -134,10 +138,14 @@ pub fn Nodes.free(edit self, id: NodeId) {
 
 fn Nodes.add_slot(edit self) -> NodeId {
   height = height_from(@heights.next())
-  @slots.push(Node { item: none, height, upper_start: u32(@upper_links.size) })
+  upper_start = u32.of(@upper_links.size) else out_of_upper_links()
+  @slots.push(Node { item: none, height, upper_start })
   if height > inline_levels { @upper_links.grow_by(Int(height) - inline_levels, head) }
   NodeId(@slots.size - 1)
 }
+
+// There's about one upper link for every 48 nodes, so random heights never get here.
+fn out_of_upper_links() -> never { panic("the skip list has run out of upper links") }
 
 // Each pair of zeros at the low end of the bits adds a level.
 fn height_from(random_bits: u64) -> Height {
@@ -150,6 +158,9 @@ fn height_from(random_bits: u64) -> Height {
 pub spec fn Nodes.stored(self, id: NodeId) -> T? {
   if Int(id) < @slots.size { @slots[id].item } else { none }
 }
+
+// The number of nodes that are neither the head nor waiting to be reused.
+pub spec fn Nodes.used_count(self) -> Int { @slots.size - 1 - @vacant.size }
 
 // A node's height, or 0 if there's no such node.
 pub spec fn Nodes.levels(self, id: NodeId) -> Int {
@@ -173,7 +184,7 @@ pub spec fn Nodes.previous(self, id: NodeId) -> NodeId {
 
 // Whether every node has the item and the height that it had.
 pub spec fn Nodes.has_same_nodes(self, before: Nodes<T>) -> Bool {
-  every id: NodeId {
+  @used_count() == before.used_count() and every id: NodeId {
     identical(@stored(id), before.stored(id)) and @levels(id) == before.levels(id)
   }
 }

@@ -14,6 +14,7 @@ pub type SkipList<T: Owned> {
   // The head, and then the nodes that have items, in order. The claims tie the links to this.
   order: ProofOnly<List<NodeId>>,
 }
+  claim @size == @nodes.used_count()
   claim @order.size == @size + 1 and @order[0] == head and is_distinct(@order)
   claim every id: NodeId { (@rank(id) >= 0) == (id == head or @has(id)) }
   // Every level is a ring that goes from the head through all the nodes that reach it, in order.
@@ -114,7 +115,8 @@ pub fn SkipList.find_gap(self, is_before: fn(T) -> Bool) -> Gap {
 
 // Adds an item. Its id stays the same until it's removed, and may then be given to another.
 internal fn SkipList.insert(edit self, gap: Gap, take item: T) -> NodeId {
-  proved require @is_gap(gap)
+  proved require @is_gap(gap) and @size < nodes.max_items
+  claim @size == old @size + 1
   claim (old self).stored(result) is none and identical(@stored(result), some(old item))
   claim @changed_only(old self, result)
   claim @rank(result) == (old self).place(gap) + 1
@@ -137,6 +139,10 @@ internal fn SkipList.insert(edit self, gap: Gap, take item: T) -> NodeId {
     invariant is_spliced_in(@nodes, added, id, gap, level)
 
     previous = gap.before[level]
+
+    // The nodes on both sides of the gap reach this level.
+    prove was.is_on(previous, level) and was.follows(previous, @nodes.next(previous, level), level)
+    prove level < @nodes.levels(previous) and level < @nodes.levels(@nodes.next(previous, level))
     @nodes.join(id, @nodes.link(previous, level), level)
     @nodes.join(previous, id, level)
   }
@@ -209,6 +215,9 @@ internal fn SkipList.remove(edit self, id: NodeId) {
       if was.is_on(other, level) and was.nodes.next(other, level) == id { other == previous }
     }
 
+    // The nodes on both sides of it reach this level.
+    prove was.follows(id, @nodes.next(id, level), level)
+    prove level < @nodes.levels(previous) and level < @nodes.levels(@nodes.next(id, level))
     @nodes.join(previous, @nodes.link(id, level), level)
   }
 

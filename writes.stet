@@ -3,7 +3,8 @@
 part of mvmap
 
 fn VersionedMap.put(edit self, take key: K, take value: V) {
-  proved require @is_present_unpinned()
+  proved require @is_present_unpinned() and @revisions.size < @capacity
+  claim @revisions.size <= old @revisions.size + 1
   claim @keeps_pinned_versions(old self)
   claim if @is_ordered() { @changed_only(old self, old key, (old key, old value)) }
 
@@ -55,7 +56,7 @@ fn VersionedMap.retire(edit self, id: NodeId) -> Bool {
 
 // Adds a revision of a key that the present doesn't have.
 fn VersionedMap.insert(edit self, gap: Gap, take key: K, take value: V) {
-  proved require @is_present_unpinned() and @revisions.is_gap(gap)
+  proved require @is_present_unpinned() and @revisions.is_gap(gap) and @revisions.size < @capacity
   proved require if @is_ordered() {
     @is_gap_for(gap, @version, key) and @entry_in(@version, key) is none
   }
