@@ -127,7 +127,6 @@ internal fn SkipList.insert(edit self, gap: Gap, take item: T) -> NodeId {
 
   spec was = self
   spec place = @place(gap)
-  proof pigeonhole_in_range(@order, each => Int(each), 0, 1 << 32)
   id = @nodes.add(item)
   @size += 1
 
@@ -167,10 +166,8 @@ internal fn SkipList.insert(edit self, gap: Gap, take item: T) -> NodeId {
       }
     }
   } by {
-    prove was.is_last_up_to(place, gap.before[level], level)
     prove was.follows(other, was.nodes.next(other, level), level)
     next = was.nodes.next(other, level)
-    prove @nodes.next(other, level) == next
     prove if level < height and was.rank(other) <= place {
       next != head and was.rank(next) <= place
     }
@@ -217,7 +214,6 @@ internal fn SkipList.remove(edit self, id: NodeId) {
 
     // The nodes on both sides of it reach this level.
     prove was.follows(id, @nodes.next(id, level), level)
-    prove level < @nodes.levels(previous) and level < @nodes.levels(@nodes.next(id, level))
     @nodes.join(previous, @nodes.link(id, level), level)
   }
 

@@ -63,7 +63,6 @@ fn VersionedMap.insert(edit self, gap: Gap, take key: K, take value: V) {
 
   claim @keeps_pinned_versions(old self)
   claim if @is_ordered() { @changed_only(old self, old key, (old key, old value)) } by {
-    keys_are_unique(self, @version)
     keys_are_unique(old self, @version)
   }
 
