@@ -50,8 +50,10 @@ A value that's overwritten or deleted is freed at once if no snapshot sees it. O
 
 Each batch prunes up to two waiting values for each of its changes, so you needn't call `prune` while writes keep coming. Call it to free them sooner, with a limit if the pause matters. The map reuses freed nodes, but doesn't shrink its list of them.
 
+`release` takes time in proportion to the values that the snapshot held, which is a few milliseconds for a million. **To release many snapshots, go from oldest to newest, or prune once at the end.** If you go from newest to oldest and call `prune()` after each, an old value is looked at once for every snapshot that sees it.
+
 ## Speed
-Each stored value is a node of one skip list, sorted by key and then from newest to oldest. A lookup, a change and a cursor's first step take expected logarithmic time in the number of stored values. A cursor also steps over the stored values in its range that its snapshot doesn't see.
+Each stored value is a node of one skip list, sorted by key and then from newest to oldest. A lookup, a change and finding the start of a cursor's range take expected logarithmic time in the number of stored values. Any step of a cursor, including its first, also pays for the stored values that it skips because its snapshot doesn't see them. So for one key of an old snapshot, use `get_at`.
 
 test/large.stet prints these times, here in nanoseconds on one machine, for a million Int keys with Int values. Each value takes about 64 bytes. Scattered keys are slower because they miss the cache.
 
@@ -78,7 +80,7 @@ A sentence with a star assumes that the comparison is a total order. That's prov
 The laws about several calls are in proved.stet, and definitions.stet and cursor.stet define the words that the claims use.
 
 ### Where the proofs stop
-- They're checked for maps from Int to Int, with any comparison. The claims about a single call are also checked for Text keys in their natural order. Other types run the same code, and your program only proves the claims again if one of its own relies on them.
+- They're checked for maps from Int to Int, with any comparison. The claims about a single call are also checked for Text keys in their natural order, apart from those of `get_at`, and that `cursor.next` doesn't panic. Other types run the same code, and your program only proves the claims again if one of its own relies on them.
 - They take a cursor to be used with the map that made it. They say nothing of a comparison that panics or never returns, or of running out of memory.
 - They assume the claims of Stet's own libraries.
 - They say nothing about time, or about how soon old values are freed without a call to `prune`.
@@ -90,7 +92,7 @@ These panic:
 - Needing more than 2^32 links above the skip list's third level. That depends on the random heights, and a full map is expected to need about 2% of that.
 
 ## What's only tested
-- **That finding a key takes logarithmic time, however many versions are kept.** A test counts the comparisons and the links that `get`, `get_at`, a cursor's first step, a put and a delete take, with up to 1,024 versions of a key. On average they have to stay within 2 log2 n comparisons, for n stored values.
+- **That finding a key takes logarithmic time, however many versions are kept.** A test counts the comparisons and the links that `get`, `get_at`, a put, a delete and a cursor's first step in the newest snapshot take, with up to 1,024 versions of a key. On average they have to stay within 2 log2 n comparisons, for n stored values.
 - That a scan doesn't pay for entries beyond its range, and that the map works with a million keys (test/large.stet).
 - That float keys give the right answers under `natural_order`. The starred sentences don't cover them, since a NaN keeps that from being a total order.
 - That a batch prunes two values for each change, that memory stays bounded without calls to `prune`, and that freed nodes are reused.

@@ -131,7 +131,7 @@ pub fn VersionedMap.snapshot(edit self) -> Snapshot {
 }
 
 // Unpins a snapshot's version, and leaves the old values that it held for pruning. From then on,
-// the snapshot and its cursors are refused.
+// the snapshot and its cursors are refused. It takes time in proportion to those values.
 pub fn VersionedMap.release(edit self, snapshot: Snapshot) fails Refusal {
   claim never panics
   claim terminates
