@@ -137,6 +137,8 @@ pub fn Nodes.free(edit self, id: NodeId) {
 }
 
 fn Nodes.add_slot(edit self) -> NodeId {
+  claim before out_of_upper_links() { old @upper_links.size >= 1 << 32 }
+
   height = height_from(@heights.next())
   upper_start = u32.of(@upper_links.size) else out_of_upper_links()
   @slots.push(Node { item: none, height, upper_start })
