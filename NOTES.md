@@ -1,9 +1,7 @@
 # Notes
 
 ## Open questions
-- **Is it enough to tell maps apart by their seeds?** SPEC.md doesn't say what happens when a snapshot or a cursor is handed to the wrong map. The package uses no clock or outside randomness, so a map has no identity but its seed. A map refuses the snapshots of a map with another seed, and can't recognize those of a map with the same one, such as its own copy. Such a snapshot can read the wrong map's values, releasing it can unpin someone else's, and its cursor can panic. The alternative is a map that can't be copied and draws its identity from the Random port, which every user would then have to grant.
-- **May pruning look at a value once for every snapshot that sees it?** That happens when snapshots are released from newest to oldest with a full `prune()` after each. With 20,000 old values and 4,000 snapshots it takes 3.5 s, against 1 ms from oldest to newest. SPEC.md leaves the pace to the builder, and a batch's own pruning stays within its limit. The alternative is to keep each snapshot's values in a mergeable heap and hand them over together, which would cost more for each value in the common case.
-- **Should a NaN key be refused?** SPEC.md doesn't say. A batch that puts one fails with `UnorderedKey`, since storing it would hide other keys. The alternative is for `natural_order` to put NaNs last, but then all keys that hold one would be the same key.
+None.
 
 ## Rules that must always hold
 1. My cursor yields exactly what a copy taken at its snapshot would, whatever is written or pruned meanwhile. So does a lookup.
@@ -12,13 +10,18 @@
 4. Once I release a snapshot, reading it is refused for good, and everyone else's snapshots stay as they were.
 5. Finding a key takes expected logarithmic time, however many versions of it are kept.
 6. Once pruning has caught up, the map keeps nothing that neither the present nor a snapshot can see.
+7. If I take a copy of a listing's first snapshot, put each listed "after" and delete each listed key that has none, I get exactly its second snapshot, within my range. No key that was left alone is listed.
+8. My listing depends only on its bounds and its two versions, whatever is written or pruned, and whichever other snapshots are taken or released, before it starts or between its steps.
+9. Being able to list changes keeps no extra history. It adds no stored values, and with a fixed number of keys and snapshots, memory doesn't grow with the number of batches.
+10. A listing pays expected logarithmic time to start, and for each value that was put, overwritten or deleted since its older snapshot. It doesn't pay for the keys that nobody has written since then.
 
 ## Other rules that a user would notice
 - An empty batch makes a version too, and deleting a key that isn't there is no error.
 - When a put's key compares equal to a stored one but is spelled differently, the new version has the put's spelling.
-- Under `natural_order`, looking up or deleting a NaN finds nothing, and as a scan's bound it comes before every number. Only putting one is refused.
-- A scan whose low bound comes after its high bound yields nothing. The bounds follow the map's comparison.
-- A cursor that has reached its end keeps returning none, until its snapshot is released. Then it's refused like any other.
+- Under `natural_order`, looking up or deleting a NaN finds nothing, and as the bound of a scan or a listing it comes before every number. Only putting one is refused.
+- A scan or a listing whose low bound comes after its high bound yields nothing. The bounds follow the map's comparison.
+- A cursor that has reached its end keeps returning none, until its snapshot, or either of a listing's two, is released. Then it's refused like any other.
+- A listing is refused even if it has nothing to list. If both of its snapshots are at fault, it gives the first one's refusal.
 - A negative limit for `prune` is the caller's bug, and panics.
 - Room is counted before a batch prunes or deletes anything, and a put needs room even if its key is there. So a full map refuses puts until a batch of deletes or a call of `prune` frees some values.
 - The last version is 2^63 - 2. A batch after that panics.
