@@ -6,7 +6,7 @@
 
 pub module
 
-part cursor, definitions, lemmas, writes
+part changes, cursor, definitions, lemmas, writes
 
 import ./key_order { KeyOrder }
 import ./nodes { NodeId }
@@ -251,7 +251,14 @@ fn VersionedMap.value_at(self, version: Version, key: K) -> read V? {
   claim if result is some(value) { @has_entry(version, key, value) }
   claim if @is_ordered() { identical(result, @value_in(version, key)) }
 
-  @revisions.item(try @revision_after(@find_gap(version, key), version, key)).value
+  @value_of(@node_at(version, key))
+}
+
+fn VersionedMap.value_of(self, id: NodeId?) -> read V? { @revisions.item(try id).value }
+
+// Finds the revision of a key that a version sees.
+fn VersionedMap.node_at(self, version: Version, key: K) -> NodeId? {
+  @revision_after(@find_gap(version, key), version, key)
 }
 
 // Finds the gap just before the only revision of a key that this version might see, which is the
