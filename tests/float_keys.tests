@@ -31,6 +31,16 @@ test "a NaN as a scan's bound comes before every key" {
   expect above.next(map)?.value == 1 and below.next(map) is none
 }
 
+test "a NaN as a listing's bound comes before every key" {
+  var map = VersionedMap<F64, Int>.new(natural_order, seed: 1)
+  empty = map.snapshot()
+  map.apply([:put(-F64.infinity(), 1), :put(0.0, 2)])
+  snapshot = map.snapshot()
+  var above = map.changes(empty, snapshot, low: :exclusive(nan))
+  var below = map.changes(empty, snapshot, high: :inclusive(nan))
+  expect above.next(map)?.after == 1 and below.next(map) is none
+}
+
 table Score     | number: F64 {
   lowest        | -F64.infinity()
   negative_zero | -0.0
@@ -76,6 +86,23 @@ fn expect_entries(map: VersionedMap<Pair, Int>, snapshot: Snapshot, entries: Ent
   expect scanned == entries.sorted()
 }
 
+// What a listing's changes make of a plain list of entries.
+fn replayed(
+  map: VersionedMap<Pair, Int>,
+  first: Snapshot,
+  second: Snapshot,
+  entries: Entries,
+) -> Entries {
+  var cursor = map.changes(first, second), batch = List<Change<Pair, Int>>()
+  while cursor.next(map) is some(change) {
+    batch.push(
+      if change.after is some(value) { :put(change.key, value) } else { :delete(change.key) }
+    )
+  }
+
+  entries_after(entries, batch)
+}
+
 test "every version reads back as the batches that were accepted, whatever floats are in them" (
   seed: Int,
   batches: List<List<Change<Scores, Int>>>,
@@ -96,4 +123,9 @@ test "every version reads back as the batches that were accepted, whatever float
   }
 
   for (snapshot, entries) in copies { expect_entries(map, snapshot, entries) }
+  for (first, before) in copies {
+    for (second, after) in copies {
+      expect replayed(map, first, second, before).sorted() == after.sorted()
+    }
+  }
 }

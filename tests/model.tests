@@ -1,13 +1,18 @@
 // Compares the package with the plain version that SPEC.md describes, in which a snapshot is a copy
-// of the whole map and a cursor is a list of the entries that it has yet to yield.
+// of the whole map and a cursor is a list of the entries that it has yet to yield. A listing of
+// changes compares two such copies, key by key.
 
-import mvmap { Bound, Change, Cursor, Snapshot, VersionedMap }
+import mvmap { Bound, Change, ChangeCursor, Cursor, Snapshot, VersionedMap }
 import random
 
 type Contents = Map<Int, Int>
 
 type Reader { snapshot: Snapshot, contents: Contents, is_released: Bool = false }
 type Scan { cursor: Cursor<Int>, reader: Size, remaining: List<(Int, Int)> }
+
+// A key, with its values before and after.
+type Row = (Int, Int?, Int?)
+type Listing { cursor: ChangeCursor<Int>, first: Size, second: Size, remaining: List<Row> }
 
 // The real map and the plain one, side by side.
 type Trial {
@@ -18,12 +23,13 @@ type Trial {
   put_count: Int = 0,
   readers: List<Reader> = [],
   scans: List<Scan> = [],
+  listings: List<Listing> = [],
 }
 
 type Write = put(Int) | delete(Int)
 type End = open | closed_at(Int) | open_at(Int)
 
-// A u8 picks one of the readers or scans so far, counting back from the newest.
+// A u8 picks one of the readers, scans or listings so far, counting back from the newest.
 type Step =
   | apply(List<Write>)
   | snapshot
@@ -31,6 +37,8 @@ type Step =
   | look_up(u8, Int)
   | scan(u8, End, End)
   | advance(u8)
+  | list(u8, u8, End, End)
+  | advance_listing(u8)
   | prune(u8)
   | prune_all
 
@@ -51,6 +59,14 @@ fn Trial.run(edit self, step: Step) {
     :look_up(pick, key) => if picked(@readers.size, pick) is some(at) { @look_up(at, key) }
     :scan(pick, low, high) => if picked(@readers.size, pick) is some(at) { @scan(at, low, high) }
     :advance(pick) => if picked(@scans.size, pick) is some(at) { _ = @advance(at) }
+    :list(first, second, low, high) => {
+      if picked(@readers.size, first) is some(at) and picked(@readers.size, second) is some(other) {
+        @list(at, other, low, high)
+      }
+    }
+    :advance_listing(pick) => if picked(@listings.size, pick) is some(at) {
+      _ = @advance_listing(at)
+    }
     :prune(limit) => @prune(limit)
     :prune_all => @prune_all()
   }
@@ -143,6 +159,41 @@ fn Trial.advance(edit self, at: Size) -> Bool {
   expected is not none
 }
 
+fn Trial.list(edit self, first: Size, second: Size, low: End, high: End) {
+  before = @readers[first]
+  after = @readers[second]
+  if before.is_released or after.is_released {
+    expect @map.changes(before.snapshot, after.snapshot, bound(low), bound(high)) fails :released
+    return
+  }
+
+  // Two values are equal only if they're from the same put.
+  var keys = Set.of(before.contents.keys()), remaining = List<Row>()
+  keys.extend(after.contents.keys())
+  for key in keys.keys().sorted() {
+    row: Row = (key, before.contents.get(key), after.contents.get(key))
+    if row.1 != row.2 and is_between(key, low, high) { remaining.push(row) }
+  }
+
+  cursor = @map.changes(before.snapshot, after.snapshot, bound(low), bound(high))
+  @listings.push(Listing { cursor, first, second, remaining })
+}
+
+fn row_of(change: mvmap.Difference<Int, Int>) -> Row { (change.key, change.before, change.after) }
+
+// Takes one step of a listing, and says whether it yielded a change.
+fn Trial.advance_listing(edit self, at: Size) -> Bool {
+  edit listing = @listings[at]
+  if @readers[listing.first].is_released or @readers[listing.second].is_released {
+    expect listing.cursor.next(@map) fails :released
+    return false
+  }
+
+  expected = listing.remaining.pop()
+  expect listing.cursor.next(@map).map(row_of) == expected
+  expected is not none
+}
+
 fn Trial.prune(edit self, limit: Size) {
   waiting = @map.prune(0)
   expect @map.prune(limit) == max(waiting - limit, 0)
@@ -164,6 +215,7 @@ fn Trial.read_everything(edit self) {
   @run(:snapshot)
   for at in 0..@readers.size {
     @scan(at, :open, :open)
+    @list(at, (at + 1) % @readers.size, :open, :open)
     for key, _ in @readers[at].contents { @look_up(at, key) }
   }
 
@@ -171,7 +223,12 @@ fn Trial.read_everything(edit self) {
     while @advance(at) {}
   }
 
+  for at in 0..@listings.size {
+    while @advance_listing(at) {}
+  }
+
   @scans.clear()
+  @listings.clear()
 }
 
 fn Trial.finish(edit self) {
@@ -204,7 +261,7 @@ fn random_write(edit rng: random.Rng, key_count: Int) -> Write {
 
 fn random_step(edit rng: random.Rng, key_count: Int) -> Step {
   pick = u8(rng.below(8))
-  match rng.below(18) {
+  match rng.below(24) {
     0..=3 => :apply(List.filled_by(rng.below(12), _ => random_write(edit rng, key_count)))
     4 => :snapshot
     5 => :release(pick)
@@ -212,6 +269,13 @@ fn random_step(edit rng: random.Rng, key_count: Int) -> Step {
     8 => :scan(pick, random_end(edit rng, key_count), random_end(edit rng, key_count))
     9 => :prune(pick)
     10 => :prune_all
+    11 => :list(
+      pick,
+      u8(rng.below(8)),
+      random_end(edit rng, key_count),
+      random_end(edit rng, key_count),
+    )
+    12..=16 => :advance_listing(pick)
     else => :advance(pick)
   }
 }
@@ -221,6 +285,6 @@ fn random_step(edit rng: random.Rng, key_count: Int) -> Step {
 test "it agrees with whole copies over a long run" (seed: Int) {
   var trial = Trial.new(seed), rng = random.stream(seed, 1)
   key_count = 2 << rng.below(8)
-  for _ in 0..600 { trial.run(random_step(edit rng, key_count)) }
+  for _ in 0..800 { trial.run(random_step(edit rng, key_count)) }
   trial.finish()
 }
