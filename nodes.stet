@@ -1,5 +1,6 @@
 // The skip list's storage: nodes that live in one list, each with an item and a link on each of its
-// levels. What the links mean is up to the skip list.
+// levels. A link above the lowest level has a stamp too. What the links and stamps mean is up to
+// the skip list.
 
 import random
 
@@ -36,6 +37,9 @@ type Node<T: Owned> {
 pub type Nodes<T: Owned> {
   slots: List<Node<T>>,
   upper_links: List<NodeId>,
+  // These go with slots and upper_links. They're kept apart so that a search needn't load them.
+  lower_stamps: List<[Int; inline_levels - 1]>,
+  upper_stamps: List<Int>,
   vacant: List<NodeId>,
   heights: random.Rng,
 }
@@ -59,6 +63,8 @@ pub fn Nodes.new(seed: i128) -> Nodes<T> {
   Nodes {
     slots: [Node { item: none, height: max_height }],
     upper_links: List.filled(max_height - inline_levels, head),
+    lower_stamps: [[0; inline_levels - 1]],
+    upper_stamps: List.filled(max_height - inline_levels, 0),
     vacant: [],
     heights: random.new(seed),
   }
@@ -113,7 +119,25 @@ internal fn Nodes.join(edit self, id: NodeId, next: NodeId, level: Level) {
   }
 }
 
-// Puts an item in a node that had none. That node's links are left for the caller to set.
+internal fn Nodes.stamp(self, id: NodeId, level: Level) -> Int {
+  proved require 0 < level < @levels(id)
+
+  if level < inline_levels { return @lower_stamps[Int(id)][level - 1] }
+  @upper_stamps[Int(@slots[id].upper_start) + level - inline_levels]
+}
+
+internal fn Nodes.set_stamp(edit self, id: NodeId, level: Level, stamp: Int) {
+  proved require 0 < level < @levels(id)
+
+  if level < inline_levels {
+    @lower_stamps[Int(id)][level - 1] = stamp
+  } else {
+    @upper_stamps[Int(@slots[id].upper_start) + level - inline_levels] = stamp
+  }
+}
+
+// Puts an item in a node that had none. That node's links and stamps are left for the caller to
+// set.
 internal fn Nodes.add(edit self, take item: T) -> NodeId {
   proved require @used_count() < max_items
   claim @used_count() == (old self).used_count() + 1
@@ -142,7 +166,12 @@ fn Nodes.add_slot(edit self) -> NodeId {
   height = height_from(@heights.next())
   upper_start = u32.of(@upper_links.size) else out_of_upper_links()
   @slots.push(Node { item: none, height, upper_start })
-  if height > inline_levels { @upper_links.grow_by(Int(height) - inline_levels, head) }
+  @lower_stamps.push([0; inline_levels - 1])
+  if height > inline_levels {
+    @upper_links.grow_by(Int(height) - inline_levels, head)
+    @upper_stamps.grow_by(Int(height) - inline_levels, 0)
+  }
+
   NodeId(@slots.size - 1)
 }
 

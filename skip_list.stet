@@ -1,6 +1,10 @@
 // A skip list whose nodes live in one list and are linked by index. It doesn't know how its items
 // are ordered: each search is given a test that says which items come before the one it wants.
 //
+// It can also pass over the items that haven't changed since some time. Each link has a stamp, and
+// no item between its two ends has changed later than that. A stamp may be later than it needs to
+// be, but each change only raises a few on each level, and a removal only merges two into one.
+//
 // A function that has a `proved require` is `internal`, here and in the other modules. If it were
 // `pub`, every program that imports the package would have to prove its claims again.
 
@@ -61,6 +65,26 @@ pub fn SkipList.after(self, id: NodeId) -> NodeId? {
   if next == head { none } else { next }
 }
 
+// Like `after`, but it may pass over items that haven't changed after the time `since`. A walk of
+// these steps takes expected logarithmic time to start, and for each change made since then.
+pub fn SkipList.skip_unchanged(self, id: NodeId, since: Int) -> NodeId? {
+  for level in reverse 1..Int(min(@nodes.height(id), @height)) {
+    if @nodes.stamp(id, level) <= since {
+      next = @nodes.link(id, level)
+      return if next == head { none } else { next }
+    }
+  }
+
+  @after(id)
+}
+
+// Records that the item which follows a gap has changed. The time can't be before an earlier one.
+internal fn SkipList.touch(edit self, gap: Gap, now: Int) {
+  proved require @is_gap(gap)
+
+  for level in 1..Int(@height) { @nodes.set_stamp(gap.before[level], level, now) }
+}
+
 // Returns the node that follows a gap, or none if the gap is at the end.
 internal fn SkipList.after_gap(self, gap: Gap) -> NodeId? {
   proved require @is_gap(gap)
@@ -113,8 +137,9 @@ pub fn SkipList.find_gap(self, is_before: fn(T) -> Bool) -> Gap {
   Gap { before }
 }
 
-// Adds an item. Its id stays the same until it's removed, and may then be given to another.
-internal fn SkipList.insert(edit self, gap: Gap, take item: T) -> NodeId {
+// Adds an item, which counts as a change at the time `now`. Its id stays the same until it's
+// removed, and may then be given to another.
+internal fn SkipList.insert(edit self, gap: Gap, take item: T, now: Int) -> NodeId {
   proved require @is_gap(gap) and @size < nodes.max_items
   claim @size == old @size + 1
   claim (old self).stored(result) is none and identical(@stored(result), some(old item))
@@ -177,6 +202,8 @@ internal fn SkipList.insert(edit self, gap: Gap, take item: T) -> NodeId {
     }
   }
 
+  for level in 1..Int(height) { @nodes.set_stamp(id, level, now) }
+  @touch(gap, now)
   id
 }
 
@@ -215,6 +242,9 @@ internal fn SkipList.remove(edit self, id: NodeId) {
     // The nodes on both sides of it reach this level.
     prove was.follows(id, @nodes.next(id, level), level)
     @nodes.join(previous, @nodes.link(id, level), level)
+    if level > 0 {
+      @nodes.set_stamp(previous, level, max(@nodes.stamp(previous, level), @nodes.stamp(id, level)))
+    }
   }
 
   @nodes.free(id)

@@ -2,7 +2,7 @@ import random
 import ./nodes { Level }
 
 fn add(edit list: SkipList<Int>, number: Int) -> NodeId {
-  list.insert(list.find_gap(item => item < number), number)
+  list.insert(list.find_gap(item => item < number), number, now: 0)
 }
 
 // The nodes on one level, in the order that its links give.
@@ -64,6 +64,42 @@ test "it stays linked while items come and go" (seed: Int) {
     }
 
     expect_items(list, added.map(pair => pair.1).sorted())
+  }
+}
+
+// The items that a walk from the head stops at.
+fn stops(list: SkipList<Int>, since: Int) -> List<Int> {
+  var items = List<Int>(), at = head
+  while list.skip_unchanged(at, since) is some(id) {
+    items.push(list.item(id))
+    at = id
+  }
+
+  items
+}
+
+test "a walk passes over no item that has changed, while items come and go" (seed: Int) {
+  var list = SkipList<Int>.new(seed), rng = random.new(i128(seed) + 1)
+  var changed_at = Map<Int, Int>()
+  for now in 1..=1000 {
+    number = rng.below(500)
+    gap = list.find_gap(item => item < number)
+    if not changed_at.has(number) {
+      _ = list.insert(gap, number, now)
+      changed_at[number] = now
+    } else if rng.chance(0.3) {
+      list.touch(gap, now)
+      changed_at[number] = now
+    } else {
+      list.remove(try list.after_gap(gap))
+      _ = changed_at.swap_remove(number)
+    }
+
+    if now % 10 == 0 {
+      since = now - rng.below(30)
+      seen = Set.of(stops(list, since))
+      expect changed_at.all((item, time) => time <= since or seen.has(item))
+    }
   }
 }
 

@@ -9,8 +9,8 @@ fn VersionedMap.put(edit self, take key: K, take value: V) {
   claim if @is_ordered() { @changed_only(old self, old key, (old key, old value)) }
 
   gap = @find_gap(@version, key)
-  if @revision_after(gap, @version, key) is some(id) and not @retire(id) {
-    @overwrite(id, key, value)
+  if @revision_after(gap, @version, key) is some(id) and not @retire(gap, id) {
+    @overwrite(gap, id, key, value)
   } else {
     @insert(gap, key, value)
   }
@@ -21,24 +21,21 @@ fn VersionedMap.delete(edit self, key: K) {
   claim @keeps_pinned_versions(old self)
   claim if @is_ordered() { @changed_only(old self, key, none) }
 
-  id = @revision_after(@find_gap(@version, key), @version, key) else return
-  if not @retire(id) { @discard(id) }
+  gap = @find_gap(@version, key)
+  id = @revision_after(gap, @version, key) else return
+  if not @retire(gap, id) { @discard(id) }
 }
 
 // If a snapshot sees a present revision, this ends its lifetime before the new version and has that
 // snapshot hold it. Otherwise it changes nothing, and returns false.
-fn VersionedMap.retire(edit self, id: NodeId) -> Bool {
+fn VersionedMap.retire(edit self, gap: Gap, id: NodeId) -> Bool {
   proved require @is_present_unpinned() and @sees(@version, id)
+  proved require @revisions.is_gap(gap) and @revisions.following(gap) == id
   claim @keeps_pinned_versions(old self)
   claim result or (@is_only_in_present(id) and identical(@revisions, old @revisions))
-  claim every gap: Gap {
-    if (old @revisions).is_gap(gap) { @revisions.is_gap(gap) }
-  }
-
-  claim every gap: Gap {
-    every key: K {
-      if (old self).is_gap_for(gap, @version, key) { @is_gap_for(gap, @version, key) }
-    }
+  claim @revisions.is_gap(gap)
+  claim every key: K {
+    if (old self).is_gap_for(gap, @version, key) { @is_gap_for(gap, @version, key) }
   }
 
   claim if result and @is_ordered() { @changed_only(old self, (old self).key_at(id), none) } by {
@@ -49,6 +46,7 @@ fn VersionedMap.retire(edit self, id: NodeId) -> Bool {
   lifetime = Lifetime { first: @revisions.item(id).lifetime.first, end: @version }
   if not @pins.hold(id, lifetime) { return false }
   @revisions.item(id).lifetime = lifetime
+  @revisions.touch(gap, @version)
   @size -= 1
   @present = proof_only(@present.without(id))
   true
@@ -66,11 +64,8 @@ fn VersionedMap.insert(edit self, gap: Gap, take key: K, take value: V) {
     keys_are_unique(old self, @version)
   }
 
-  id = @revisions.insert(gap, Revision {
-    key,
-    value,
-    lifetime: Lifetime { first: @version, end: open_end },
-  })
+  lifetime = Lifetime { first: @version, end: open_end }
+  id = @revisions.insert(gap, Revision { key, value, lifetime }, now: @version)
 
   proof pigeonhole_in_range(@present.keys(), each => Int(each), 0, 1 << 32)
   @size += 1
@@ -78,7 +73,8 @@ fn VersionedMap.insert(edit self, gap: Gap, take key: K, take value: V) {
 }
 
 // Puts a key's new revision in the node of one that no snapshot sees.
-fn VersionedMap.overwrite(edit self, id: NodeId, take key: K, take value: V) {
+fn VersionedMap.overwrite(edit self, gap: Gap, id: NodeId, take key: K, take value: V) {
+  proved require @revisions.is_gap(gap) and @revisions.following(gap) == id
   proved require @is_present_unpinned()
     and @is_only_in_present(id)
     and @order.of(@key_at(id), key) == 0
@@ -93,6 +89,8 @@ fn VersionedMap.overwrite(edit self, id: NodeId, take key: K, take value: V) {
     value,
     lifetime: Lifetime { first: @version, end: open_end },
   })
+
+  @revisions.touch(gap, @version)
 }
 
 // Frees a present revision that no snapshot sees.
