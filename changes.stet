@@ -59,11 +59,12 @@ pub fn ChangeCursor.next<K: Owned, V: Owned>(
 
 fn ChangeCursor.older_version(self) -> Version { min(@first.version, @second.version) }
 
-// Finds the next revision in the range that just one of the snapshots sees.
+// Finds the next revision in the range that just one of the snapshots sees. Such a revision began
+// or ended after the older version, so the skip list won't pass over it.
 fn ChangeCursor.next_changed<K: Owned, V: Owned>(self, map: VersionedMap<K, V>) -> NodeId? {
   var candidate = match @position {
     :starting_at(low) => map.first_from(low)
-    :after(id) => map.revisions.after(id)
+    :after(id) => map.revisions.skip_unchanged(id, since: @older_version())
     :finished => none
   }
 
@@ -71,7 +72,7 @@ fn ChangeCursor.next_changed<K: Owned, V: Owned>(self, map: VersionedMap<K, V>) 
     revision = map.revisions.item(id)
     if map.is_above(revision.key, @high) { break }
     if revision.lifetime.has(@first.version) != revision.lifetime.has(@second.version) { return id }
-    candidate = map.revisions.after(id)
+    candidate = map.revisions.skip_unchanged(id, since: @older_version())
   }
 
   none

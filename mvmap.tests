@@ -354,3 +354,80 @@ test "finding a key takes a logarithmic number of comparisons, however many vers
   expect map.stored_count() == 1 << bits
   search_all(edit map, each(Search.all), snapshots, limit: (1 << bits) * 2 * bits)
 }
+
+// Counts a listing's changes, and checks how many links and stamps it reads. It only gets to a
+// stored value by a link.
+fn count_changes(
+  map: VersionedMap<Int, Int>,
+  first: Snapshot,
+  second: Snapshot,
+  limit: Int,
+  high: Bound<Int> = :unbounded,
+) -> Int {
+  tested claim nodes.Nodes.link.calls.size
+      + nodes.Nodes.lowest_link.calls.size
+      + nodes.Nodes.stamp.calls.size
+    <= limit
+
+  var cursor = map.changes(first, second, high: high), count = 0
+  while cursor.next(map) is not none { count += 1 }
+  count
+}
+
+fn even_keys(count: Size, seed: Int) -> VersionedMap<Int, Int> {
+  var map = VersionedMap<Int, Int>.new(natural_order, seed)
+  map.apply(List.filled_by(count, n => :put(2 * n, 0)))
+  map
+}
+
+test "listing 10 changes among a million keys reads no more than 2,000 links and stamps" {
+  set_time_limit(120s)
+  key_count = 1_000_000
+  var map = even_keys(key_count, seed: 1), flushed = map.snapshot()
+  for round in 0..1000 {
+    map.apply(List.filled_by(10, n => {
+      key = (10 * round + n) * 618_031 % key_count * 2
+      if n < 5 { :put(key, 1) } else if n < 8 { :delete(key) } else { :put(key + 1, 1) }
+    }))
+
+    snapshot = map.snapshot()
+    expect count_changes(map, flushed, snapshot, limit: 2000) == 10
+    map.release(flushed)
+    flushed = snapshot
+  }
+}
+
+test "a listing doesn't pay for older history, for pruning or for deleting absent keys" {
+  var map = even_keys(4096, seed: each(0..3))
+  oldest = map.snapshot()
+  map.apply(List.filled_by(4096, n => :put(2 * n, 1)))
+  earlier = map.snapshot()
+  if each(true, false) { map.release(oldest) }
+  map.apply(List.filled_by(4096, n => :delete(2 * n + 1)))
+  map.apply([:put(4000, 2)])
+  later = map.snapshot()
+
+  (first, second) = each((earlier, later), (later, earlier))
+  expect count_changes(map, first, second, limit: 250) == 1
+}
+
+test "a listing doesn't pay for writes beyond its range" {
+  var map = even_keys(4096, seed: 1)
+  snapshot = map.snapshot()
+  map.apply(List.filled_by(4096, n => :put(2 * n, 1)))
+  expect count_changes(map, snapshot, snapshot, limit: 250, high: :exclusive(20)) == 0
+}
+
+test "keys that come and go between two snapshots leave nothing behind" {
+  var map = even_keys(100, seed: 1), sizes = List<(Size, Size)>()
+  first = map.snapshot()
+  for n in 0..10_000 {
+    map.apply([:put(2 * (n % 100), n), :put(1001 + n, n), :delete(1000 + n)])
+    if n + 1 is 1000 | 10_000 { sizes.push(skip_list.storage_sizes(map.revisions)) }
+  }
+
+  map.apply([:delete(11_000)])
+  second = map.snapshot()
+  expect sizes[0] == sizes[1] and map.stored_count() == 200
+  expect count_changes(map, first, second, limit: 5000) == 100
+}

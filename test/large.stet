@@ -1,5 +1,5 @@
-// Runs a million keys, and then a hundred thousand snapshots of one key, through the built package.
-// It checks every answer, and prints the time that each part takes.
+// Runs a million keys, a hundred thousand snapshots of one key and a million batches through the
+// built package. It checks every answer, and prints the time that each part takes.
 
 import mvmap { VersionedMap, natural_order }
 
@@ -8,13 +8,19 @@ type Numbers = VersionedMap<Int, Int>
 const key_count = 1_000_000
 const batch_size = 100
 const snapshot_count = 100_000
+const flush_count = 1000
+const batch_count = 1_000_000
 
 data WrongAnswer { part: Text }
 
 fn timed<E>(part: Str, count: Int, is_right: fn() -> Bool fails E) {
   start = Clock.monotonic()
   if not is_right() { fail WrongAnswer { part } }
-  nanoseconds = (Clock.monotonic() - start).micros() * 1000 / count
+  report(part, count, Clock.monotonic() - start)
+}
+
+fn report(part: Str, count: Int, time: Duration) {
+  nanoseconds = time.micros() * 1000 / count
   Console.print("{part.pad_end(40)} {"{nanoseconds}".pad_start(6)} ns each")
 }
 
@@ -36,6 +42,27 @@ fn has_first_values(map: Numbers, snapshot: mvmap.Snapshot) -> Bool {
   }
 
   expected == key_count
+}
+
+// A key, with its values before and after.
+type Row = (Int, Int?, Int?)
+
+// Whether a listing yields just these rows, in order.
+fn lists(
+  map: Numbers,
+  first: mvmap.Snapshot,
+  second: mvmap.Snapshot,
+  count: Int,
+  row_at: fn(Int) -> Row,
+) -> Bool {
+  var cursor = map.changes(first, second)
+  for n in 0..count {
+    change = cursor.next(map) else return false
+    row: Row = (change.key, change.before, change.after)
+    if row != row_at(n) { return false }
+  }
+
+  cursor.next(map) is none
 }
 
 fn many_keys(order: Str, key_at: fn(Int) -> Int) {
@@ -68,6 +95,12 @@ fn many_keys(order: Str, key_at: fn(Int) -> Int) {
 
   timed("  scan past newer values", key_count, () => has_first_values(map, snapshot))
 
+  later = map.snapshot()
+  timed("  list a change, if every key has one", key_count, () => {
+    lists(map, snapshot, later, key_count, key => (key, key, -1))
+  })
+
+  map.release(later)
   map.release(snapshot)
   timed("  prune", key_count, () => map.prune() == 0 and map.stored_count() == key_count)
   timed("  delete", key_count, () => {
@@ -102,8 +135,76 @@ fn many_snapshots() {
   })
 }
 
+// Each round overwrites 5 keys, deletes 3 and adds 2, and then lists those changes.
+fn small_flushes(order: Str, key_at: fn(Int) -> Int) {
+  Console.print(
+    "{flush_count.with_commas()} flushes of 10 changes, among keys put in {order} order"
+  )
+  var map = Numbers.new(natural_order, seed: 3), listing = 0s
+  write_all(edit map, n => :put(2 * key_at(n), 0))
+  var flushed = map.snapshot()
+  for round in 0..flush_count {
+    rows: List<Row> = List
+      .filled_by(10, n => {
+        key = 2 * scattered(10 * round + n)
+        row: Row = if n < 5 {
+          (key, 0, 1)
+        } else if n < 8 {
+          (key, 0, none)
+        } else {
+          (key + 1, none, 2)
+        }
+
+        row
+      })
+      .sorted_by(row => row.0)
+
+    map.apply(rows.map(row => if row.2 is some(value) {
+      :put(row.0, value)
+    } else {
+      :delete(row.0)
+    }))
+
+    snapshot = map.snapshot()
+    start = Clock.monotonic()
+    if not lists(map, flushed, snapshot, rows.size, n => rows[n]) {
+      fail WrongAnswer { part: "flush" }
+    }
+
+    listing += Clock.monotonic() - start
+    map.release(flushed)
+    flushed = snapshot
+  }
+
+  report("  list a change", 10 * flush_count, listing)
+}
+
+// Each batch overwrites one of 100 keys, adds a new key, and deletes the one that it added before.
+fn many_batches() {
+  Console.print("{batch_count.with_commas()} batches between two snapshots")
+  var map = Numbers.new(natural_order, seed: 4)
+  map.apply(List.filled_by(100, key => :put(key, -1)))
+  first = map.snapshot()
+  timed("  apply three changes", batch_count, () => {
+    for n in 0..batch_count {
+      map.apply([:put(n % 100, n), :put(101 + n, n), :delete(100 + n)])
+    }
+
+    map.apply([:delete(100 + batch_count)])
+    map.stored_count() == 200
+  })
+
+  second = map.snapshot()
+  timed("  list a change", 100, () => {
+    lists(map, first, second, 100, key => (key, -1, batch_count - 100 + key))
+  })
+}
+
 fn main() {
   many_keys("ascending", n => n)
   many_keys("scattered", scattered)
   many_snapshots()
+  small_flushes("ascending", n => n)
+  small_flushes("scattered", scattered)
+  many_batches()
 }
