@@ -70,6 +70,17 @@ spec fn are_tracked<K: Owned, V: Owned>(
   }
 }
 
+// Whether the skip list knows the version in which each revision ended, or else began.
+spec fn are_dated<K: Owned, V: Owned>(revisions: SkipList<Revision<K, V>>) -> Bool {
+  every id: NodeId {
+    if revisions.stored(id) is some(revision) {
+      lifetime = revision.lifetime
+      revisions.changed_at(id)
+        == if lifetime.end == open_end { lifetime.first } else { lifetime.end }
+    }
+  }
+}
+
 // Whether the map's comparison is a total order.
 pub spec fn VersionedMap.is_ordered(self) -> Bool { @order.is_total() }
 

@@ -37,6 +37,21 @@ proof fn same_revisions_give_same_entries<K: Owned, V: Owned>(
   keys_are_unique(other, other_version)
 }
 
+// If the present no longer sees one revision, it has lost that key and no other.
+proof fn ending_a_revision_deletes_its_key<K: Owned, V: Owned>(
+  map: VersionedMap<K, V>,
+  before: VersionedMap<K, V>,
+  id: NodeId,
+) {
+  require map.is_ordered(), map.has_same_order(before), map.version == before.version
+  require before.sees(map.version, id), not map.sees(map.version, id)
+  require map.revisions.changed_only(before.revisions, id)
+  claim map.changed_only(before, before.key_at(id), none)
+
+  keys_are_unique(map, map.version)
+  keys_are_unique(before, map.version)
+}
+
 // `size` is the number of different keys that a lookup finds.
 pub proof fn size_counts_keys<K: Owned, V: Owned>(map: VersionedMap<K, V>) {
   require map.is_ordered()

@@ -62,6 +62,7 @@ pub type VersionedMap<K: Owned, V: Owned> {
     if @pins.is_live(snapshot) { snapshot.version <= @version }
   }
   claim @version < open_end and are_tracked(@revisions, @pins, @version)
+  claim are_dated(@revisions)
   claim if @order.is_total() { are_sorted(@revisions, @order) }
   claim @size == @present.size() and every id: NodeId { @present.has(id) == @sees(@version, id) }
   claim @revisions.size <= @capacity <= nodes.max_items
@@ -234,7 +235,7 @@ pub fn VersionedMap.prune(edit self, limit: Int = Int.max_value()) -> ignorable 
 
   for done in 0..limit {
     invariant @pins.backlog_size() == (old @pins).backlog_size() - done
-    invariant are_tracked(@revisions, @pins, @version)
+    invariant are_tracked(@revisions, @pins, @version) and are_dated(@revisions)
     invariant if @order.is_total() { are_sorted(@revisions, @order) }
 
     id = @pins.next_in_backlog() else break
@@ -258,6 +259,9 @@ fn VersionedMap.value_of(self, id: NodeId?) -> read V? { @revisions.item(try id)
 
 // Finds the revision of a key that a version sees.
 fn VersionedMap.node_at(self, version: Version, key: K) -> NodeId? {
+  claim if result is some(id) { @gives(version, key, id) }
+  claim if @is_ordered() { result == @node_in(version, key) }
+
   @revision_after(@find_gap(version, key), version, key)
 }
 
@@ -276,7 +280,7 @@ fn VersionedMap.find_gap(self, version: Version, key: K) -> Gap {
 // Returns the revision that follows a gap, if it's this key's and the version sees it.
 fn VersionedMap.revision_after(self, gap: Gap, version: Version, key: K) -> NodeId? {
   proved require @revisions.is_gap(gap)
-  claim if result is some(id) { @gives(version, key, id) }
+  claim if result is some(id) { @gives(version, key, id) and id == @revisions.following(gap) }
   claim if @is_ordered() and @is_gap_for(gap, version, key) { result == @node_in(version, key) }
 
   id = try @revisions.after_gap(gap)

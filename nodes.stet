@@ -49,6 +49,7 @@ pub type Nodes<T: Owned> {
   claim every j in 0..@vacant.size {
     every i in 0..j { @vacant[i] != @vacant[j] }
   }
+  claim @lower_stamps.size == @slots.size and @upper_stamps.size == @upper_links.size
   // No two nodes share an upper link.
   claim every node in @slots { node.upper_end() <= @upper_links.size }
   claim every j in 0..@slots.size {
@@ -99,7 +100,7 @@ internal fn Nodes.link(self, id: NodeId, level: Level) -> NodeId {
 internal fn Nodes.join(edit self, id: NodeId, next: NodeId, level: Level) {
   proved require level < @levels(id) and level < @levels(next)
   claim never panics
-  claim @has_same_nodes(old self)
+  claim @has_same_nodes(old self) and @has_same_stamps(old self)
   claim @next(id, level) == next and every other: NodeId {
     every at in 0..max_height {
       (other == id and at == level) or @next(other, at) == (old self).next(other, at)
@@ -121,6 +122,8 @@ internal fn Nodes.join(edit self, id: NodeId, next: NodeId, level: Level) {
 
 internal fn Nodes.stamp(self, id: NodeId, level: Level) -> Int {
   proved require 0 < level < @levels(id)
+  claim never panics
+  claim result == @stamp_of(id, level)
 
   if level < inline_levels { return @lower_stamps[Int(id)][level - 1] }
   @upper_stamps[Int(@slots[id].upper_start) + level - inline_levels]
@@ -128,6 +131,14 @@ internal fn Nodes.stamp(self, id: NodeId, level: Level) -> Int {
 
 internal fn Nodes.set_stamp(edit self, id: NodeId, level: Level, stamp: Int) {
   proved require 0 < level < @levels(id)
+  claim never panics
+  claim @has_same_nodes(old self) and @has_same_links(old self)
+  claim every other: NodeId {
+    every at in 1..max_height {
+      @stamp_of(other, at)
+        == if other == id and at == level { stamp } else { (old self).stamp_of(other, at) }
+    }
+  }
 
   if level < inline_levels {
     @lower_stamps[Int(id)][level - 1] = stamp
@@ -207,6 +218,15 @@ pub spec fn Nodes.next(self, id: NodeId, level: Int) -> NodeId {
   @upper_links.get(Int(node.upper_start) + level - inline_levels) else head
 }
 
+// The stamp of a node's link, on a level that has one.
+pub spec fn Nodes.stamp_of(self, id: NodeId, level: Int) -> Int {
+  opaque
+  if not 0 < level < @levels(id) { return 0 }
+  lower = @lower_stamps.get(Int(id)) else return 0
+  if level < inline_levels { return lower[level - 1] }
+  @upper_stamps.get(Int(@slots[id].upper_start) + level - inline_levels) else 0
+}
+
 // A node's back link.
 pub spec fn Nodes.previous(self, id: NodeId) -> NodeId {
   opaque
@@ -220,6 +240,19 @@ pub spec fn Nodes.has_same_nodes(self, before: Nodes<T>) -> Bool {
   }
 }
 
+pub spec fn Nodes.has_same_links(self, before: Nodes<T>) -> Bool {
+  every id: NodeId {
+    @previous(id) == before.previous(id)
+      and every level in 0..max_height { @next(id, level) == before.next(id, level) }
+  }
+}
+
+pub spec fn Nodes.has_same_stamps(self, before: Nodes<T>) -> Bool {
+  every id: NodeId {
+    every level in 1..max_height { @stamp_of(id, level) == before.stamp_of(id, level) }
+  }
+}
+
 // Whether every node, other than the one with this id, is as it was.
 pub spec fn Nodes.changed_only(self, before: Nodes<T>, id: NodeId) -> Bool {
   every other: NodeId {
@@ -227,7 +260,10 @@ pub spec fn Nodes.changed_only(self, before: Nodes<T>, id: NodeId) -> Bool {
       identical(@stored(other), before.stored(other))
         and @levels(other) == before.levels(other)
         and @previous(other) == before.previous(other)
-        and every level in 0..max_height { @next(other, level) == before.next(other, level) }
+        and (every level in 0..max_height { @next(other, level) == before.next(other, level) })
+        and every level in 1..max_height {
+          @stamp_of(other, level) == before.stamp_of(other, level)
+        }
     }
   }
 }

@@ -17,6 +17,8 @@ pub type SkipList<T: Owned> {
   pub readonly size: Size,
   // The head, and then the nodes that have items, in order. The claims tie the links to this.
   order: ProofOnly<List<NodeId>>,
+  // When each item last changed. The claims tie the stamps to this.
+  change_times: ProofOnly<SpecMap<NodeId, Int>> = proof_only(SpecMap<NodeId, Int>()),
 }
   claim @size == @nodes.used_count()
   claim @order.size == @size + 1 and @order[0] == head and is_distinct(@order)
@@ -34,6 +36,10 @@ pub type SkipList<T: Owned> {
         and @is_on(@nodes.previous(id), top)
         and @nodes.next(@nodes.previous(id), top) == id
     }
+  }
+  // No link passes over an item that has changed later than its stamp says.
+  claim every id: NodeId {
+    every level in 1..max_height { @is_stamp_late_enough(id, level) }
   }
 
 // A position between two items, as the last node before it on each level. It's only good until the
@@ -68,6 +74,13 @@ pub fn SkipList.after(self, id: NodeId) -> NodeId? {
 // Like `after`, but it may pass over items that haven't changed after the time `since`. A walk of
 // these steps takes expected logarithmic time to start, and for each change made since then.
 pub fn SkipList.skip_unchanged(self, id: NodeId, since: Int) -> NodeId? {
+  claim if @rank(id) >= 0 and result is some(next) { @has(next) and @rank(id) < @rank(next) }
+  claim every other: NodeId {
+    if 0 <= @rank(id) < @rank(other) and @changed_at(other) > since {
+      result is some(next) and @rank(next) <= @rank(other)
+    }
+  }
+
   for level in reverse 1..Int(min(@nodes.height(id), @height)) {
     if @nodes.stamp(id, level) <= since {
       next = @nodes.link(id, level)
@@ -80,9 +93,43 @@ pub fn SkipList.skip_unchanged(self, id: NodeId, since: Int) -> NodeId? {
 
 // Records that the item which follows a gap has changed. The time can't be before an earlier one.
 internal fn SkipList.touch(edit self, gap: Gap, now: Int) {
-  proved require @is_gap(gap)
+  proved require @is_gap(gap) and @has_no_change_after(now)
+  claim never panics
+  claim @has_same_shape(old self) and @nodes.has_same_nodes(old @nodes)
+  claim @has_new_time(old self, (old self).following(gap), now)
 
-  for level in 1..Int(@height) { @nodes.set_stamp(gap.before[level], level, now) }
+  spec was = self
+  stamp_links(edit @nodes, gap.before, @height, now)
+  @change_times = proof_only(@change_times.with_entry(was.following(gap), now))
+
+  // Only the gap's links can pass over that item.
+  prove every id: NodeId {
+    every level in 1..max_height { @is_stamp_late_enough(id, level) }
+  } by {
+    prove was.is_stamp_late_enough(id, level)
+    prove if was.is_on(id, level) { was.follows(id, was.nodes.next(id, level), level) }
+    prove was.follows(gap.previous(), was.following(gap), 0)
+    prove was.is_last_up_to(was.place(gap), gap.before[level], level)
+    prove if was.passes_over(id, level, was.following(gap)) { id == gap.before[level] }
+  }
+}
+
+// Stamps one node's link on each level, up to a height.
+fn stamp_links<T: Owned>(
+  edit storage: Nodes<T>,
+  ids: [NodeId; max_height],
+  height: Height,
+  now: Int,
+) {
+  proved require every level in 1..Int(height) { level < storage.levels(ids[level]) }
+  claim never panics
+  claim is_stamped(storage, old storage, ids, height, now)
+
+  for level in 1..Int(height) {
+    invariant is_stamped(storage, old storage, ids, level, now)
+
+    storage.set_stamp(ids[level], level, now)
+  }
 }
 
 // Returns the node that follows a gap, or none if the gap is at the end.
@@ -140,10 +187,10 @@ pub fn SkipList.find_gap(self, is_before: fn(T) -> Bool) -> Gap {
 // Adds an item, which counts as a change at the time `now`. Its id stays the same until it's
 // removed, and may then be given to another.
 internal fn SkipList.insert(edit self, gap: Gap, take item: T, now: Int) -> NodeId {
-  proved require @is_gap(gap) and @size < nodes.max_items
+  proved require @is_gap(gap) and @size < nodes.max_items and @has_no_change_after(now)
   claim @size == old @size + 1
   claim (old self).stored(result) is none and identical(@stored(result), some(old item))
-  claim @changed_only(old self, result)
+  claim @changed_only(old self, result) and @has_new_time(old self, result, now)
   claim @rank(result) == (old self).place(gap) + 1
   claim every id: NodeId {
     rank = (old self).rank(id)
@@ -157,9 +204,19 @@ internal fn SkipList.insert(edit self, gap: Gap, take item: T, now: Int) -> Node
 
   height = @nodes.height(id)
   @height = max(@height, height)
+  stamp_links(edit @nodes, gap.before, @height, now)
+  stamp_links(edit @nodes, [id; max_height], height, now)
+  @change_times = proof_only(@change_times.with_entry(id, now))
+
   spec added = @nodes
+  prove every other: NodeId {
+    every level in 0..max_height {
+      if other != id { added.next(other, level) == was.nodes.next(other, level) }
+    }
+  }
+
   for level in 0..Int(height) {
-    invariant @nodes.has_same_nodes(added)
+    invariant @nodes.has_same_nodes(added) and @nodes.has_same_stamps(added)
     invariant is_spliced_in(@nodes, added, id, gap, level)
 
     previous = gap.before[level]
@@ -202,8 +259,28 @@ internal fn SkipList.insert(edit self, gap: Gap, take item: T, now: Int) -> Node
     }
   }
 
-  for level in 1..Int(height) { @nodes.set_stamp(id, level, now) }
-  @touch(gap, now)
+  // The links that weren't stamped pass over just the items that they did before.
+  prove every other: NodeId {
+    every level in 1..max_height { @is_stamp_late_enough(other, level) }
+  } by {
+    prove was.is_stamp_late_enough(other, level)
+    if level < @height and @is_on(other, level) {
+      if other == id or other == gap.before[level] {
+        prove @nodes.stamp_of(other, level) == now
+      } else {
+        prove was.is_on(other, level) and was.is_last_up_to(place, gap.before[level], level)
+        prove level < was.height
+        prove was.follows(other, was.nodes.next(other, level), level)
+        prove @nodes.next(other, level) == was.nodes.next(other, level)
+        prove @nodes.stamp_of(other, level) == was.nodes.stamp_of(other, level)
+        prove not @passes_over(other, level, id)
+        prove every third: NodeId {
+          if @passes_over(other, level, third) { was.passes_over(other, level, third) }
+        }
+      }
+    }
+  }
+
   id
 }
 
@@ -224,6 +301,7 @@ internal fn SkipList.remove(edit self, id: NodeId) {
     invariant @nodes.has_same_nodes(was.nodes)
     invariant was.is_on(previous, max(level - 1, 0)) and was.rank(previous) < was.rank(id)
     invariant is_spliced_out(@nodes, was, id, level)
+    invariant are_stamps_merged(@nodes, was, id, level)
 
     while @nodes.link(previous, level) != id {
       invariant was.is_on(previous, level) and was.rank(previous) < was.rank(id)
@@ -265,6 +343,34 @@ internal fn SkipList.remove(edit self, id: NodeId) {
       prove @nodes.next(other, level) == was.nodes.next(other, level)
     }
   }
+
+  // Such a link passes over just the items that it or the node's own link did.
+  prove every other: NodeId {
+    every level in 1..max_height { @is_stamp_late_enough(other, level) }
+  } by {
+    if level < @height and @is_on(other, level) {
+      prove was.is_on(other, level) and was.is_stamp_late_enough(other, level)
+      prove was.follows(other, was.nodes.next(other, level), level)
+      if was.nodes.next(other, level) == id {
+        prove was.is_stamp_late_enough(id, level)
+        prove was.follows(id, @nodes.next(other, level), level)
+        prove @nodes.next(other, level) == was.nodes.next(id, level)
+        prove @nodes.stamp_of(other, level)
+          == max(was.nodes.stamp_of(other, level), was.nodes.stamp_of(id, level))
+        prove every third: NodeId {
+          if @passes_over(other, level, third) {
+            was.passes_over(other, level, third) or was.passes_over(id, level, third)
+          }
+        }
+      } else {
+        prove @nodes.next(other, level) == was.nodes.next(other, level)
+        prove @nodes.stamp_of(other, level) == was.nodes.stamp_of(other, level)
+        prove every third: NodeId {
+          if @passes_over(other, level, third) { was.passes_over(other, level, third) }
+        }
+      }
+    }
+  }
 }
 
 // The claims above are written in terms of these definitions, which are never compiled.
@@ -284,6 +390,21 @@ pub spec fn SkipList.changed_only(self, before: SkipList<T>, id: NodeId) -> Bool
 // Whether every node has the position and the height that it had, so that gaps are still good.
 pub spec fn SkipList.has_same_shape(self, before: SkipList<T>) -> Bool {
   @order == before.order and every id: NodeId { @nodes.levels(id) == before.nodes.levels(id) }
+}
+
+pub spec fn SkipList.changed_at(self, id: NodeId) -> Int { @change_times.get(id) else 0 }
+
+pub spec fn SkipList.has_no_change_after(self, now: Int) -> Bool {
+  every id: NodeId {
+    if @has(id) { @changed_at(id) <= now }
+  }
+}
+
+// Whether one item last changed at this time, and the others have the times that they had.
+pub spec fn SkipList.has_new_time(self, before: SkipList<T>, id: NodeId, now: Int) -> Bool {
+  every other: NodeId {
+    @changed_at(other) == if other == id { now } else { before.changed_at(other) }
+  }
 }
 
 // An item's position, counting from 1. It's 0 for the head, and -1 for a node that isn't linked.
@@ -320,6 +441,59 @@ spec fn SkipList.follows(self, id: NodeId, next: NodeId, level: Int) -> Bool {
   @is_on(next, level) and (next == head or @rank(id) < @rank(next)) and every other: NodeId {
     if @is_on(other, level) and @rank(id) < @rank(other) {
       next != head and @rank(next) <= @rank(other)
+    }
+  }
+}
+
+// Whether an item is between the two ends of a node's link.
+spec fn SkipList.passes_over(self, id: NodeId, level: Int, other: NodeId) -> Bool {
+  next = @nodes.next(id, level)
+  @is_on(id, level) and @rank(id) < @rank(other) and (next == head or @rank(other) < @rank(next))
+}
+
+// The head's stamps aren't kept up on the levels that no other node has reached.
+spec fn SkipList.is_stamp_late_enough(self, id: NodeId, level: Int) -> Bool {
+  opaque
+  level >= @height or every other: NodeId {
+    if @passes_over(id, level, other) { @changed_at(other) <= @nodes.stamp_of(id, level) }
+  }
+}
+
+// Whether these nodes' links have been stamped on the levels below `done`, and that's all.
+spec fn is_stamped<T: Owned>(
+  now: Nodes<T>,
+  was: Nodes<T>,
+  ids: [NodeId; max_height],
+  done: Int,
+  stamp: Int,
+) -> Bool {
+  now.has_same_nodes(was) and now.has_same_links(was) and every id: NodeId {
+    every level in 1..max_height {
+      now.stamp_of(id, level)
+        == if level < done and id == ids[level] { stamp } else { was.stamp_of(id, level) }
+    }
+  }
+}
+
+// Whether each link that led to a node, on the levels from `done` up, now has the later of its own
+// stamp and that node's, and no other stamp has changed.
+spec fn are_stamps_merged<T: Owned>(
+  now: Nodes<T>,
+  was: SkipList<T>,
+  id: NodeId,
+  done: Int,
+) -> Bool {
+  every other: NodeId {
+    every level in 1..max_height {
+      if was.is_on(other, level) {
+        own = was.nodes.stamp_of(other, level)
+        now.stamp_of(other, level)
+          == if level >= done and was.nodes.next(other, level) == id {
+            max(own, was.nodes.stamp_of(id, level))
+          } else {
+            own
+          }
+      }
     }
   }
 }

@@ -39,8 +39,7 @@ fn VersionedMap.retire(edit self, gap: Gap, id: NodeId) -> Bool {
   }
 
   claim if result and @is_ordered() { @changed_only(old self, (old self).key_at(id), none) } by {
-    keys_are_unique(self, @version)
-    keys_are_unique(old self, @version)
+    ending_a_revision_deletes_its_key(self, old self, id)
   }
 
   lifetime = Lifetime { first: @revisions.item(id).lifetime.first, end: @version }
