@@ -26,6 +26,17 @@ pub fn VersionedMap.changes(
   take low: Bound<K> = :unbounded,
   take high: Bound<K> = :unbounded,
 ) -> ChangeCursor<K> fails Refusal {
+  claim never panics
+  claim terminates
+  claim succeeds == (@is_live(first) and @is_live(second))
+  claim if @is_released(first) or (@is_live(first) and @is_released(second)) { fails :released }
+  claim if succeeds { result.first == first and result.second == second }
+  claim if succeeds {
+    result.rests_on(self) and every key: K {
+      result.is_ahead(self, key) == @is_within(key, old low, old high)
+    }
+  }
+
   @pins.check(first)
   @pins.check(second)
   ChangeCursor { first, second, position: :starting_at(low), high }
@@ -37,9 +48,48 @@ pub fn ChangeCursor.next<K: Owned, V: Owned>(
   map: VersionedMap<K, V>,
 ) -> Difference<K, V>? fails Refusal {
   from map
+  claim terminates
+  claim succeeds == (map.is_live(@first) and map.is_live(@second))
+  claim @first == old @first and @second == old @second
+  claim if map.is_released(@first) or (map.is_live(@first) and map.is_released(@second)) {
+    fails :released
+  }
+
+  claim if fails { identical(self, old self) }
+  claim if map.is_ordered() and (old self).rests_on(map) { @rests_on(map) }
+
+  // It yields a key's values in the two snapshots, spelled as in the second if that has it.
+  claim if succeeds and map.is_ordered() and (old self).rests_on(map) and result is some(change) {
+    before = map.entry_in(@first.version, change.key)
+    after = map.entry_in(@second.version, change.key)
+    identical(change.before, map.value_in(@first.version, change.key))
+      and identical(change.after, map.value_in(@second.version, change.key))
+      and (after else before) is some(entry)
+      and identical(change.key, entry.0)
+  } by {
+    keys_are_unique(map, @first.version)
+    keys_are_unique(map, @second.version)
+  }
+
+  // That's the first of the changed keys that are ahead of it, and it moves just past that.
+  claim if succeeds and map.is_ordered() and (old self).rests_on(map) and result is some(change) {
+    (old self).has_left(map, change.key) and every key: K {
+      (if (old self).has_left(map, key) { map.compare(change.key, key) <= 0 })
+        and @is_ahead(map, key)
+          == ((old self).is_ahead(map, key) and map.compare(change.key, key) < 0)
+    }
+  }
+
+  // It only ends when there's no such key, and then it stays at the end.
+  claim if succeeds and map.is_ordered() and (old self).rests_on(map) and result is none {
+    every key: K {
+      not (old self).has_left(map, key) and not @is_ahead(map, key)
+    }
+  }
 
   map.pins.check(@first)
   map.pins.check(@second)
+  proof changed_keys_have_changed_revisions(map, @first.version, @second.version)
   id = @next_changed(map) else {
     @position = :finished
     return none
@@ -62,6 +112,18 @@ fn ChangeCursor.older_version(self) -> Version { min(@first.version, @second.ver
 // Finds the next revision in the range that just one of the snapshots sees. Such a revision began
 // or ended after the older version, so the skip list won't pass over it.
 fn ChangeCursor.next_changed<K: Owned, V: Owned>(self, map: VersionedMap<K, V>) -> NodeId? {
+  proved require @first.version <= map.version and @second.version <= map.version
+  claim if result is some(id) { @is_changed(map, id) }
+  claim if map.is_ordered() and @rests_on(map) and result is some(id) {
+    @is_ahead(map, map.key_at(id))
+  }
+
+  claim if map.is_ordered() and @rests_on(map) {
+    every id: NodeId {
+      if @is_changed(map, id) and @is_ahead(map, map.key_at(id)) { map.is_from(id, result) }
+    }
+  }
+
   var candidate = match @position {
     :starting_at(low) => map.first_from(low)
     :after(id) => map.revisions.skip_unchanged(id, since: @older_version())
@@ -69,6 +131,14 @@ fn ChangeCursor.next_changed<K: Owned, V: Owned>(self, map: VersionedMap<K, V>) 
   }
 
   while candidate is some(id) {
+    invariant if map.is_ordered() and @rests_on(map) { @has_skipped_none(map, candidate) }
+    invariant if @rests_on(map) and candidate is some(next) { map.revisions.has(next) }
+    decreases if candidate is some(next) {
+      map.revisions.size + 1 - map.revisions.rank(next)
+    } else {
+      0
+    }
+
     revision = map.revisions.item(id)
     if map.is_above(revision.key, @high) { break }
     if revision.lifetime.has(@first.version) != revision.lifetime.has(@second.version) { return id }
@@ -80,4 +150,64 @@ fn ChangeCursor.next_changed<K: Owned, V: Owned>(self, map: VersionedMap<K, V>) 
 
 fn VersionedMap.difference(self, key: NodeId, before: NodeId?, after: NodeId?) -> Difference<K, V> {
   Difference { key: @revisions.item(key).key, before: @value_of(before), after: @value_of(after) }
+}
+
+// The claims above are written in terms of these definitions, which are never compiled.
+
+// Whether just one of two versions has a key, or they have it from different batches' puts.
+pub spec fn VersionedMap.has_changed(self, first: Int, second: Int, key: K) -> Bool {
+  @put_version(first, key) != @put_version(second, key)
+}
+
+// Whether the node that the cursor rests on, if any, is the last that its snapshots see of that
+// key.
+pub spec fn ChangeCursor.rests_on<K: Owned, V: Owned>(self, map: VersionedMap<K, V>) -> Bool {
+  if @position is :after(id) {
+    older = min(@first.version, @second.version)
+    map.sees(older, id)
+      or (map.sees(max(@first.version, @second.version), id)
+        and map.entry_in(older, map.key_at(id)) is none)
+  } else {
+    true
+  }
+}
+
+// Whether a key is in the part of the range that the cursor hasn't passed.
+pub spec fn ChangeCursor.is_ahead<K: Owned, V: Owned>(
+  self,
+  map: VersionedMap<K, V>,
+  key: K,
+) -> Bool {
+  map.is_ahead_of(@position, @high, key)
+}
+
+// Whether the cursor has yet to yield this key.
+pub spec fn ChangeCursor.has_left<K: Owned, V: Owned>(
+  self,
+  map: VersionedMap<K, V>,
+  key: K,
+) -> Bool {
+  @is_ahead(map, key) and map.has_changed(@first.version, @second.version, key)
+}
+
+// Whether just one of the snapshots sees the revision in this node.
+spec fn ChangeCursor.is_changed<K: Owned, V: Owned>(
+  self,
+  map: VersionedMap<K, V>,
+  id: NodeId,
+) -> Bool {
+  map.sees(@first.version, id) != map.sees(@second.version, id)
+}
+
+// Whether the changed revisions from a candidate on are just those that the cursor hasn't passed.
+spec fn ChangeCursor.has_skipped_none<K: Owned, V: Owned>(
+  self,
+  map: VersionedMap<K, V>,
+  candidate: NodeId?,
+) -> Bool {
+  every id: NodeId {
+    if @is_changed(map, id) and map.is_within(map.key_at(id), :unbounded, @high) {
+      map.is_from(id, candidate) == @is_ahead(map, map.key_at(id))
+    }
+  }
 }

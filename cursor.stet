@@ -151,9 +151,13 @@ pub spec fn Cursor.rests_on<K: Owned, V: Owned>(self, map: VersionedMap<K, V>) -
 
 // Whether a key is in the part of the range that the cursor hasn't passed.
 pub spec fn Cursor.is_ahead<K: Owned, V: Owned>(self, map: VersionedMap<K, V>, key: K) -> Bool {
-  match @position {
-    :starting_at(low) => map.is_within(key, low, @high)
-    :after(id) => map.revisions.has(id) and map.is_within(key, :exclusive(map.key_at(id)), @high)
+  map.is_ahead_of(@position, @high, key)
+}
+
+spec fn VersionedMap.is_ahead_of(self, position: Position<K>, high: Bound<K>, key: K) -> Bool {
+  match position {
+    :starting_at(low) => @is_within(key, low, high)
+    :after(id) => @revisions.has(id) and @is_within(key, :exclusive(@key_at(id)), high)
     :finished => false
   }
 }

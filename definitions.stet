@@ -33,6 +33,7 @@ pub spec fn VersionedMap.keeps_version(self, before: VersionedMap<K, V>, version
           and before.revisions.stored(id) is some(earlier)
           and identical(now.key, earlier.key)
           and identical(now.value, earlier.value)
+          and now.lifetime.first == earlier.lifetime.first
       }
   }
 }
@@ -141,6 +142,11 @@ pub spec fn VersionedMap.value_in(self, version: Int, key: K) -> V? {
   (try @entry_in(version, key)).1
 }
 
+// The version whose batch put the value that a key has in this version, if it has one.
+pub spec fn VersionedMap.put_version(self, version: Int, key: K) -> Int? {
+  (try @revisions.stored(try @node_in(version, key))).lifetime.first
+}
+
 // What some changes make of a key's present entry. The last one that names the key decides.
 pub spec fn VersionedMap.entry_after(self, changes: [Change<K, V>], key: K) -> (K, V)? {
   last = changes.last() else return @entry_in(@version, key)
@@ -160,6 +166,18 @@ pub spec fn VersionedMap.has_same_entries(
 ) -> Bool {
   every key: K {
     identical(@entry_in(version, key), other.entry_in(other_version, key))
+  }
+}
+
+// Whether a version has each key from the batch that an earlier map's version did.
+pub spec fn VersionedMap.has_same_puts(
+  self,
+  version: Int,
+  other: VersionedMap<K, V>,
+  other_version: Int,
+) -> Bool {
+  every key: K {
+    @put_version(version, key) == other.put_version(other_version, key)
   }
 }
 

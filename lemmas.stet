@@ -52,6 +52,47 @@ proof fn ending_a_revision_deletes_its_key<K: Owned, V: Owned>(
   keys_are_unique(before, map.version)
 }
 
+// A key has changed between two versions just when they don't see the same revision of it.
+proof fn changed_keys_have_changed_revisions<K: Owned, V: Owned>(
+  map: VersionedMap<K, V>,
+  first: Int,
+  second: Int,
+) {
+  claim if map.is_ordered() {
+    every key: K {
+      map.has_changed(first, second, key) == (map.node_in(first, key) != map.node_in(second, key))
+    }
+  }
+
+  claim if map.is_ordered() {
+    every key: K {
+      if map.has_changed(first, second, key) {
+        (map.node_in(first, key) else map.node_in(second, key)) is some(id)
+          and map.sees(first, id) != map.sees(second, id)
+          and map.compare(map.key_at(id), key) == 0
+      }
+    }
+  }
+
+  keys_are_unique(map, first)
+  keys_are_unique(map, second)
+}
+
+// A key that hasn't changed between two versions has the same spelling and value in both.
+pub proof fn unchanged_keys_read_the_same<K: Owned, V: Owned>(
+  map: VersionedMap<K, V>,
+  first: Int,
+  second: Int,
+) {
+  require map.is_ordered()
+  claim every key: K {
+    map.has_changed(first, second, key)
+      or identical(map.entry_in(first, key), map.entry_in(second, key))
+  }
+
+  changed_keys_have_changed_revisions(map, first, second)
+}
+
 // `size` is the number of different keys that a lookup finds.
 pub proof fn size_counts_keys<K: Owned, V: Owned>(map: VersionedMap<K, V>) {
   require map.is_ordered()
@@ -85,4 +126,31 @@ pub proof fn kept_version_reads_the_same<K: Owned, V: Owned>(
         and every key: K { cursor.is_ahead(map, key) == cursor.is_ahead(before, key) }
     }
   }
+}
+
+// If two versions still see the same revisions, the same keys differ between them, and their
+// listings have kept their places.
+pub proof fn kept_versions_list_the_same<K: Owned, V: Owned>(
+  map: VersionedMap<K, V>,
+  before: VersionedMap<K, V>,
+  first: Int,
+  second: Int,
+) {
+  require map.is_ordered(), map.has_same_order(before)
+  require map.keeps_version(before, first), map.keeps_version(before, second)
+  claim map.has_same_entries(first, before, first) and map.has_same_entries(second, before, second)
+  claim map.has_same_puts(first, before, first) and map.has_same_puts(second, before, second)
+  claim every cursor: ChangeCursor<K> {
+    if cursor.first.version == first
+        and cursor.second.version == second
+        and cursor.rests_on(before) {
+      cursor.rests_on(map)
+        and every key: K { cursor.is_ahead(map, key) == cursor.is_ahead(before, key) }
+    }
+  }
+
+  kept_version_reads_the_same(map, before, first)
+  kept_version_reads_the_same(map, before, second)
+  keys_are_unique(before, first)
+  keys_are_unique(before, second)
 }

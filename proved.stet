@@ -1,7 +1,8 @@
 // Laws about any number of calls. This file is only here for its proofs, and users can't import it.
 
 import ./mvmap {
-  Bound, Change, Cursor, Snapshot, VersionedMap, kept_version_reads_the_same, natural_order,
+  Bound, Change, ChangeCursor, Cursor, Snapshot, VersionedMap, kept_version_reads_the_same,
+  kept_versions_list_the_same, natural_order, unchanged_keys_read_the_same,
 }
 
 pub type Numbers = VersionedMap<Int, Int>
@@ -124,6 +125,132 @@ pub fn take_step(edit cursor: Cursor<Int>, map: Numbers) {
 spec fn is_ascending(map: Numbers, entries: [(Int, Int)]) -> Bool {
   every j in 0..entries.size {
     every i in 0..j { map.compare(entries[i].0, entries[j].0) < 0 }
+  }
+}
+
+// A change that a listing yielded.
+pub data Row { key: Int, before: Int?, after: Int? }
+
+// A listing yields each key in its range that differs between its two versions, once and in order,
+// and nothing else, whatever is done before it starts and between its steps.
+pub fn list_while_calling(
+  edit map: Numbers,
+  first: Snapshot,
+  second: Snapshot,
+  low: Bound<Int>,
+  high: Bound<Int>,
+  first_calls: [Call],
+  later_calls: [List<Call>],
+) -> List<Row> {
+  spec original = old map
+
+  proved require original.is_ordered() and original.is_live(first) and original.is_live(second)
+  claim succeeds and are_ascending(original, result)
+  claim succeeds and every row in result {
+    original.is_within(row.key, low, high) and is_change(original, first, second, row)
+  }
+
+  claim succeeds and every key: Int {
+    if original.is_within(key, low, high)
+        and original.has_changed(first.version, second.version, key) {
+      is_listed(original, result, key)
+    }
+  }
+
+  // Replaying it on a copy of the first snapshot gives the second: each row leaves its key as the
+  // second has it, and every other key in the range was that way already.
+  claim succeeds and every row in result {
+    original.entry_in(second.version, row.key)
+      == if row.after is some(value) { some((row.key, value)) } else { none }
+  }
+
+  claim succeeds and every key: Int {
+    if original.is_within(key, low, high) and not is_listed(original, result, key) {
+      original.entry_in(first.version, key) == original.entry_in(second.version, key)
+    }
+  } by {
+    unchanged_keys_read_the_same(original, first.version, second.version)
+  }
+
+  call_while_both_pinned(edit map, first, second, first_calls)
+  proof kept_versions_list_the_same(map, original, first.version, second.version)
+  var cursor = map.changes(first, second, low, high), rows = List<Row>()
+  loop {
+    invariant cursor.first == first and cursor.second == second and cursor.rests_on(map)
+    invariant map.is_live(first) and map.is_live(second) and map.has_same_order(original)
+    invariant map.has_same_entries(first.version, original, first.version)
+      and map.has_same_entries(second.version, original, second.version)
+    invariant map.has_same_puts(first.version, original, first.version)
+      and map.has_same_puts(second.version, original, second.version)
+    invariant are_ascending(original, rows)
+    invariant every row in rows {
+      original.is_within(row.key, low, high) and is_change(original, first, second, row)
+    }
+
+    // The cursor is past all of those rows, and past no other that it has to yield.
+    invariant every key: Int {
+      if cursor.is_ahead(map, key) {
+        original.is_within(key, low, high)
+          and every row in rows { original.compare(row.key, key) < 0 }
+      } else if original.is_within(key, low, high)
+          and original.has_changed(first.version, second.version, key) {
+        is_listed(original, rows, key)
+      } else {
+        true
+      }
+    }
+
+    spec before = map
+    if later_calls.get(rows.size) is some(calls) {
+      call_while_both_pinned(edit map, first, second, calls)
+    }
+
+    proof kept_versions_list_the_same(map, before, first.version, second.version)
+    change = cursor.next(map) else return rows
+    rows.push(Row { key: change.key, before: change.before, after: change.after })
+  }
+}
+
+fn call_while_both_pinned(edit map: Numbers, first: Snapshot, second: Snapshot, calls: [Call]) {
+  proved require map.is_live(first) and map.is_live(second)
+  claim map.is_live(first) and map.keeps_version(old map, first.version)
+  claim map.is_live(second) and map.keeps_version(old map, second.version)
+  claim map.has_same_order(old map)
+
+  for call in calls {
+    if call is :release(other) and (other == first or other == second) { continue }
+    make_call(edit map, call)
+  }
+}
+
+// A listing's step doesn't panic on the map that it came from, even once a snapshot is released.
+pub fn take_listing_step(edit cursor: ChangeCursor<Int>, map: Numbers) {
+  proved require if map.is_live(cursor.first) and map.is_live(cursor.second) {
+    cursor.rests_on(map)
+  }
+
+  claim never panics
+
+  _ = cursor.next(map)
+}
+
+// Whether a row gives a changed key's two values, spelled as in the second version if that has it.
+spec fn is_change(map: Numbers, first: Snapshot, second: Snapshot, row: Row) -> Bool {
+  map.has_changed(first.version, second.version, row.key)
+    and row.before == map.value_in(first.version, row.key)
+    and row.after == map.value_in(second.version, row.key)
+    and (map.entry_in(second.version, row.key) else map.entry_in(first.version, row.key))
+      is some(entry)
+    and entry.0 == row.key
+}
+
+spec fn is_listed(map: Numbers, rows: [Row], key: Int) -> Bool {
+  any row in rows { map.compare(row.key, key) == 0 }
+}
+
+spec fn are_ascending(map: Numbers, rows: [Row]) -> Bool {
+  every j in 0..rows.size {
+    every i in 0..j { map.compare(rows[i].key, rows[j].key) < 0 }
   }
 }
 
