@@ -157,6 +157,16 @@ pub spec fn VersionedMap.entry_after(self, changes: [Change<K, V>], key: K) -> (
   }
 }
 
+// What some changes make of a key's put_version, if they're the next batch.
+pub spec fn VersionedMap.put_version_after(self, changes: [Change<K, V>], key: K) -> Int? {
+  last = changes.last() else return @put_version(@version, key)
+  match last {
+    :put(named, _) if @order.of(named, key) == 0 => @version + 1
+    :delete(named) if @order.of(named, key) == 0 => none
+    else => @put_version_after(changes[..changes.size - 1], key)
+  }
+}
+
 // Whether a version gives each key the entry that an earlier map's version did.
 pub spec fn VersionedMap.has_same_entries(
   self,
@@ -181,7 +191,8 @@ pub spec fn VersionedMap.has_same_puts(
   }
 }
 
-// Whether the present version now has this entry for one key, and what it had for all the others.
+// Whether the present version now has this entry for one key, as its own put, and what it had for
+// all the others.
 spec fn VersionedMap.changed_only(
   self,
   before: VersionedMap<K, V>,
@@ -189,10 +200,13 @@ spec fn VersionedMap.changed_only(
   entry: (K, V)?,
 ) -> Bool {
   every key: K {
-    identical(
-      @entry_in(@version, key),
-      if @order.of(changed, key) == 0 { entry } else { before.entry_in(@version, key) },
-    )
+    if @order.of(changed, key) == 0 {
+      identical(@entry_in(@version, key), entry)
+        and @put_version(@version, key) == if entry is none { none } else { some(@version) }
+    } else {
+      identical(@entry_in(@version, key), before.entry_in(@version, key))
+        and @put_version(@version, key) == before.put_version(@version, key)
+    }
   }
 }
 

@@ -28,10 +28,12 @@ proof fn same_revisions_give_same_entries<K: Owned, V: Owned>(
           and other.revisions.stored(id) is some(earlier)
           and identical(now.key, earlier.key)
           and identical(now.value, earlier.value)
+          and now.lifetime.first == earlier.lifetime.first
       }
   }
 
   claim if map.is_ordered() { map.has_same_entries(version, other, other_version) }
+  claim if map.is_ordered() { map.has_same_puts(version, other, other_version) }
 
   keys_are_unique(map, version)
   keys_are_unique(other, other_version)

@@ -180,6 +180,13 @@ pub fn VersionedMap.apply(edit self, take batch: List<Change<K, V>>) -> ignorabl
     }
   }
 
+  // Each put counts as a change, even of an equal value, and a key that's left alone doesn't.
+  claim if succeeds and @is_ordered() {
+    every key: K {
+      @put_version(@version, key) == (old self).put_version_after(old batch, key)
+    }
+  }
+
   // No earlier snapshot sees any part of the batch.
   claim @keeps_pinned_versions(old self)
 
@@ -202,6 +209,12 @@ pub fn VersionedMap.apply(edit self, take batch: List<Change<K, V>>) -> ignorabl
     invariant if @is_ordered() {
       every key: K {
         identical(@entry_in(@version, key), (old self).entry_after((old batch)[..done], key))
+      }
+    }
+
+    invariant if @is_ordered() {
+      every key: K {
+        @put_version(@version, key) == (old self).put_version_after((old batch)[..done], key)
       }
     }
 

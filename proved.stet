@@ -223,6 +223,50 @@ fn call_while_both_pinned(edit map: Numbers, first: Snapshot, second: Snapshot, 
   }
 }
 
+// What a listing counts as a change. A key that a batch names has changed since an earlier snapshot
+// unless neither version has it. Any other key has changed only if it had before the batch.
+pub fn apply_after_snapshot(
+  edit map: Numbers,
+  snapshot: Snapshot,
+  batch: List<Change<Int, Int>>,
+  key: Int,
+) {
+  spec since = snapshot.version
+
+  proved require map.is_ordered() and map.is_live(snapshot)
+  claim if succeeds {
+    map.has_changed(since, map.version, key)
+      == if is_named(old map, batch, key) {
+        map.entry_in(since, key) is not none or map.entry_in(map.version, key) is not none
+      } else {
+        (old map).has_changed(since, old map.version, key)
+      }
+  }
+
+  proof named_keys_are_put_anew(map, batch, key)
+  map.apply(batch)
+  proof kept_versions_list_the_same(map, old map, since, since)
+}
+
+spec fn is_named(map: Numbers, batch: [Change<Int, Int>], key: Int) -> Bool {
+  any change in batch {
+    match change {
+      :put(named, _) | :delete(named) => map.compare(named, key) == 0
+    }
+  }
+}
+
+proof fn named_keys_are_put_anew(map: Numbers, batch: [Change<Int, Int>], key: Int) {
+  spec after = map.put_version_after(batch, key)
+  claim if is_named(map, batch, key) {
+    after is none or after == map.version + 1
+  } else {
+    after == map.put_version(map.version, key)
+  }
+
+  if batch.size > 0 { named_keys_are_put_anew(map, batch[..batch.size - 1], key) }
+}
+
 // A listing's step doesn't panic on the map that it came from, even once a snapshot is released.
 pub fn take_listing_step(edit cursor: ChangeCursor<Int>, map: Numbers) {
   proved require if map.is_live(cursor.first) and map.is_live(cursor.second) {
