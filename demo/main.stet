@@ -31,6 +31,22 @@ fn report_while_running(edit towns: Towns, moves: [(Text, Text)]) {
   towns.release(snapshot)
 }
 
+// Runs one tick, and prints just the towns that it changed.
+fn report_one_tick(edit towns: Towns, origin: Text, destination: Text) {
+  before = towns.snapshot()
+  migrate(edit towns, origin, destination)
+  after = towns.snapshot()
+  Console.print("Changes in version {after.version}")
+
+  var cursor = towns.changes(before, after)
+  while cursor.next(towns) is some(change) {
+    Console.print("  {change.key}: from {change.before else 0} to {change.after else 0}")
+  }
+
+  towns.release(before)
+  towns.release(after)
+}
+
 fn main() {
   var towns = Towns.new(natural_order, seed: Random.bytes(8).load_le64(0))
   towns.apply([:put("Ash", 400), :put("Birch", 200), :put("Elm", 100)])
@@ -39,4 +55,5 @@ fn main() {
   towns.prune()
   Console.print("After pruning, {towns.stored_count()} values are stored for {towns.size} towns")
   report_while_running(edit towns, [])
+  report_one_tick(edit towns, "Elm", "Alder")
 }

@@ -17,6 +17,9 @@ test "the first report shows none of the moves that were made during it" {
       Cedar: 100 (the map is at version 4)
       Elm: 150 (the map is at version 4)
       Total: 700
+    Changes in version 5
+      Alder: from 0 to 75
+      Elm: from 150 to 75
 
     """
 }

@@ -16,10 +16,13 @@ import local/mvmap { VersionedMap, natural_order }
 
 fn main() {
   var readings = VersionedMap<F64, Text>.new(natural_order, seed: 1)
+  empty = readings.snapshot()
   readings.apply([:put(0.5, "low"), :delete(1.5)])
   snapshot = readings.snapshot()
   var cursor = readings.scan(snapshot)
   while cursor.next(readings) is some(entry) { Console.print(entry.value) }
+  var changes = readings.changes(empty, snapshot)
+  while changes.next(readings) is some(change) { Console.print("{change.key}") }
   readings.release(snapshot)
   readings.prune()
 }
@@ -31,4 +34,5 @@ if grep '^Proved' report.txt; then
   exit 1
 fi
 
-test "$(stet run src/main.stet)" = low
+test "$(stet run src/main.stet)" = "low
+0.5"
