@@ -35,7 +35,6 @@ proof fn same_revisions_give_same_entries<K: Owned, V: Owned>(
   claim if map.is_ordered() { map.has_same_entries(version, other, other_version) }
   claim if map.is_ordered() { map.has_same_puts(version, other, other_version) }
 
-  keys_are_unique(map, version)
   keys_are_unique(other, other_version)
 }
 
@@ -75,9 +74,6 @@ proof fn changed_keys_have_changed_revisions<K: Owned, V: Owned>(
       }
     }
   }
-
-  keys_are_unique(map, first)
-  keys_are_unique(map, second)
 }
 
 // A key that hasn't changed between two versions has the same spelling and value in both.
@@ -91,8 +87,6 @@ pub proof fn unchanged_keys_read_the_same<K: Owned, V: Owned>(
     map.has_changed(first, second, key)
       or identical(map.entry_in(first, key), map.entry_in(second, key))
   }
-
-  changed_keys_have_changed_revisions(map, first, second)
 }
 
 // `size` is the number of different keys that a lookup finds.
@@ -153,6 +147,4 @@ pub proof fn kept_versions_list_the_same<K: Owned, V: Owned>(
 
   kept_version_reads_the_same(map, before, first)
   kept_version_reads_the_same(map, before, second)
-  keys_are_unique(before, first)
-  keys_are_unique(before, second)
 }

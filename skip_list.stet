@@ -107,8 +107,6 @@ internal fn SkipList.touch(edit self, gap: Gap, now: Int) {
     every level in 1..max_height { @is_stamp_late_enough(id, level) }
   } by {
     prove was.is_stamp_late_enough(id, level)
-    prove if was.is_on(id, level) { was.follows(id, was.nodes.next(id, level), level) }
-    prove was.follows(gap.previous(), was.following(gap), 0)
     prove was.is_last_up_to(was.place(gap), gap.before[level], level)
     prove if was.passes_over(id, level, was.following(gap)) { id == gap.before[level] }
   }
@@ -125,11 +123,7 @@ fn stamp_links<T: Owned>(
   claim never panics
   claim is_stamped(storage, old storage, ids, height, now)
 
-  for level in 1..Int(height) {
-    invariant is_stamped(storage, old storage, ids, level, now)
-
-    storage.set_stamp(ids[level], level, now)
-  }
+  for level in 1..Int(height) { storage.set_stamp(ids[level], level, now) }
 }
 
 // Returns the node that follows a gap, or none if the gap is at the end.
@@ -223,7 +217,6 @@ internal fn SkipList.insert(edit self, gap: Gap, take item: T, now: Int) -> Node
 
     // The nodes on both sides of the gap reach this level.
     prove was.is_on(previous, level) and was.follows(previous, @nodes.next(previous, level), level)
-    prove level < @nodes.levels(previous) and level < @nodes.levels(@nodes.next(previous, level))
     @nodes.join(id, @nodes.link(previous, level), level)
     @nodes.join(previous, id, level)
   }
@@ -248,6 +241,7 @@ internal fn SkipList.insert(edit self, gap: Gap, take item: T, now: Int) -> Node
       }
     }
   } by {
+    // A link on one of its levels that starts before the gap also ends before it.
     prove was.follows(other, was.nodes.next(other, level), level)
     next = was.nodes.next(other, level)
     prove if level < height and was.rank(other) <= place {
@@ -271,7 +265,6 @@ internal fn SkipList.insert(edit self, gap: Gap, take item: T, now: Int) -> Node
         prove was.is_on(other, level) and was.is_last_up_to(place, gap.before[level], level)
         prove level < was.height
         prove was.follows(other, was.nodes.next(other, level), level)
-        prove @nodes.next(other, level) == was.nodes.next(other, level)
         prove @nodes.stamp_of(other, level) == was.nodes.stamp_of(other, level)
         prove not @passes_over(other, level, id)
         prove every third: NodeId {
@@ -353,10 +346,11 @@ internal fn SkipList.remove(edit self, id: NodeId) {
       prove was.follows(other, was.nodes.next(other, level), level)
       if was.nodes.next(other, level) == id {
         prove was.is_stamp_late_enough(id, level)
-        prove was.follows(id, @nodes.next(other, level), level)
         prove @nodes.next(other, level) == was.nodes.next(id, level)
         prove @nodes.stamp_of(other, level)
           == max(was.nodes.stamp_of(other, level), was.nodes.stamp_of(id, level))
+
+        // So the later of the two stamps will do.
         prove every third: NodeId {
           if @passes_over(other, level, third) {
             was.passes_over(other, level, third) or was.passes_over(id, level, third)
@@ -365,9 +359,6 @@ internal fn SkipList.remove(edit self, id: NodeId) {
       } else {
         prove @nodes.next(other, level) == was.nodes.next(other, level)
         prove @nodes.stamp_of(other, level) == was.nodes.stamp_of(other, level)
-        prove every third: NodeId {
-          if @passes_over(other, level, third) { was.passes_over(other, level, third) }
-        }
       }
     }
   }
