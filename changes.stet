@@ -89,7 +89,6 @@ pub fn ChangeCursor.next<K: Owned, V: Owned>(
 
   map.pins.check(@first)
   map.pins.check(@second)
-  proof changed_keys_have_changed_revisions(map, @first.version, @second.version)
   id = @next_changed(map) else {
     @position = :finished
     return none
@@ -115,13 +114,24 @@ fn ChangeCursor.next_changed<K: Owned, V: Owned>(self, map: VersionedMap<K, V>) 
   proved require @first.version <= map.version and @second.version <= map.version
   claim if result is some(id) { @is_changed(map, id) }
   claim if map.is_ordered() and @rests_on(map) and result is some(id) {
-    @is_ahead(map, map.key_at(id))
+    @has_left(map, map.key_at(id))
+  } by {
+    changed_keys_have_changed_revisions(map, @first.version, @second.version)
   }
 
   claim if map.is_ordered() and @rests_on(map) {
     every id: NodeId {
       if @is_changed(map, id) and @is_ahead(map, map.key_at(id)) { map.is_from(id, result) }
     }
+  }
+
+  // So it belongs to the first of the keys that are left.
+  claim if map.is_ordered() and @rests_on(map) {
+    every key: K {
+      if @has_left(map, key) { result is some(id) and map.compare(map.key_at(id), key) <= 0 }
+    }
+  } by {
+    changed_keys_have_changed_revisions(map, @first.version, @second.version)
   }
 
   var candidate = match @position {

@@ -74,6 +74,14 @@ proof fn changed_keys_have_changed_revisions<K: Owned, V: Owned>(
       }
     }
   }
+
+  claim if map.is_ordered() {
+    every id: NodeId {
+      if map.sees(first, id) != map.sees(second, id) {
+        map.has_changed(first, second, map.key_at(id))
+      }
+    }
+  }
 }
 
 // A key that hasn't changed between two versions has the same spelling and value in both.
