@@ -1,5 +1,5 @@
 # mvmap
-An ordered map that remembers its past, so that a long scan can go on between writes. Each batch of puts and deletes makes one new version. A snapshot pins a version, and its lookups and cursors see just that version, whatever is written or pruned meanwhile. It suits a storage engine's in-memory table, or a simulation that reports on one tick while it computes later ones.
+An ordered map that remembers its past, so that a long scan can go on between writes. Each batch of puts and deletes makes one new version. A snapshot pins a version, and its lookups and cursors see just that version, whatever is written or pruned meanwhile. The map can also list what changed between two snapshots. It suits a storage engine's in-memory table, or a simulation that reports on one tick while it computes later ones.
 
 Add it to a Stet project with `stet add PATH/TO/THIS/FOLDER local/mvmap`. It uses no ports.
 
@@ -33,6 +33,7 @@ demo/main.stet is a longer example.
 | `get_at(snapshot, key)` | Returns the value that a key had in that version, or none. |
 | `scan(snapshot, low, high)` | Returns a cursor. Each bound is `:inclusive(key)`, `:exclusive(key)` or, by default, `:unbounded`. |
 | `cursor.next(map)` | Returns the next `key` and `value` in order, or none at the end. |
+| `changes(first, second, low, high)` | Returns a cursor over what changed from one snapshot to another, with bounds as for `scan`. Its `next(map)` returns the next `key`, `before` and `after` in order, or none at the end. |
 | `release(snapshot)` | Unpins it. After that, reading it, stepping its cursors or releasing it again fails with `:released`. |
 | `prune(limit)` | Looks at up to `limit` of the old values that released snapshots held, or all of them by default. It frees those that nobody sees, and returns the number still waiting. |
 | `version`, `size` | The present version, and its number of keys. |
@@ -45,6 +46,45 @@ demo/main.stet is a longer example.
 - **Release each snapshot,** since dropping one doesn't. Snapshots and cursors are plain values. A copy of a cursor goes on by itself, and a copy of a snapshot is the same snapshot.
 - **A map holds up to 2^32 - 1 values,** including old ones. A batch with more puts than there's room left fails with `Full`, and changes nothing.
 
+## Listing changes
+An incremental flush keeps the snapshot that it last wrote out, and writes just what has changed since.
+
+```stet
+import local/mvmap { Snapshot, VersionedMap, natural_order }
+
+// Returns the snapshot to pass to the next flush.
+fn flush(edit table: VersionedMap<Text, Int>, flushed: Snapshot) -> Snapshot {
+  snapshot = table.snapshot()
+  var cursor = table.changes(flushed, snapshot)
+  while cursor.next(table) is some(change) {
+    if change.after is some(value) {
+      Console.print("put {change.key} {value}")
+    } else {
+      Console.print("delete {change.key}")
+    }
+  }
+
+  table.release(flushed)
+  snapshot
+}
+
+fn main() {
+  var table = VersionedMap<Text, Int>.new(natural_order, seed: Random.bytes(8).load_le64(0))
+  var flushed = table.snapshot()
+  table.apply([:put("bolts", 40), :put("nuts", 25), :put("washers", 9)])
+  flushed = flush(edit table, flushed)  // Prints all three.
+
+  table.apply([:put("bolts", 38), :delete("nuts")])
+  flushed = flush(edit table, flushed)  // Prints "put bolts 38", and then "delete nuts".
+  table.release(flushed)
+}
+```
+
+- **A key is listed** if just one of the snapshots has it, or if they have it from different puts, even of an equal value. So `before` or `after` may be none, but never both. What happened in between doesn't show.
+- **It's spelled** as in the second snapshot, or as in the first if the second lacks it.
+- **Any two pinned snapshots will do.** If the first is the newer one, the listing says how to undo the changes, still in the map's order.
+- **The cursor pins nothing.** Starting or stepping it is refused if either snapshot is released or is another map's.
+
 ## Pruning
 A value that's overwritten or deleted is freed at once if no snapshot sees it. Otherwise the newest snapshot that sees it holds it. When that's released, the value waits for pruning, which frees it or hands it to an older snapshot that still sees it. So one long-lived snapshot keeps only its own version, and adds no work to pruning until it's released.
 
@@ -55,32 +95,42 @@ Each batch prunes up to two waiting values for each of its changes, so you needn
 ## Speed
 Each stored value is a node of one skip list, sorted by key and then from newest to oldest. A lookup, a change and finding the start of a cursor's range take expected logarithmic time in the number of stored values. Any step of a cursor, including its first, also pays for the stored values that it skips because its snapshot doesn't see them. So for one key of an old snapshot, use `get_at`.
 
-test/large.stet prints these times, here in nanoseconds on one machine, for a million Int keys with Int values. Each value takes about 64 bytes. Scattered keys are slower because they miss the cache.
+A listing takes expected logarithmic time to start, and for each value that was put, overwritten or deleted since its older snapshot, even after its newer one. It doesn't pay for the other keys, since each link above the lowest level is stamped with a version, and passes over nothing that has changed later than that.
+
+test/large.stet prints these times, here in nanoseconds on one machine, as the median of nine runs, for a million Int keys with Int values. Scattered keys are slower because they miss the cache.
 
 | | Ascending keys | Scattered keys |
 |-|-:|-:|
-| Put a new key | 160 | 1,100 |
-| Put over a pinned value | 210 | 2,000 |
-| Get | 170 | 1,600 |
-| Step a cursor | 12 | 130 |
-| Prune a value | 40 | 150 |
+| Put a new key | 210 | 1,700 |
+| Put over a pinned value | 300 | 2,700 |
+| Get | 200 | 2,100 |
+| Step a cursor | 14 | 160 |
+| Prune a value | 41 | 220 |
+| List a change, if 10 keys have changed | 2,600 | 2,900 |
+| List a change, if every key has | 230 | 550 |
+
+So listing 10 changes among a million keys takes about 30 µs, and looks at fewer than a thousand stored values.
+
+Each value takes about 80 bytes, of which the stamps are 16. Measured against the package without them, they add up to 13% to the time of writes and pruning at that size, and about 25% to writes in a map of 100 keys. They add nothing to lookups and scans.
 
 ## What's proved
 A sentence with a star assumes that the comparison is a total order. That's proved of `natural_order` for Int and Text.
 
 - **A cursor yields exactly what a copy taken at its snapshot would:** each entry in its range, once and in order, and nothing else. That holds whatever batches, pruning, snapshots and releases of other snapshots come before or between its steps. A lookup in a snapshot gives what that copy would too.\*
+- **A listing yields each key in its range that differs between its two versions,** once and in order, with its two values and the right spelling, and nothing else. That holds whatever batches, pruning, snapshots and releases of other snapshots come before or between its steps. Replaying it on a copy of the first snapshot gives exactly the second, within the range.\*
+- **Just the keys that a batch names count as changed by it.** Such a key differs from every earlier snapshot, unless neither that snapshot nor the new version has it. Any other key differs only if it did before the batch.\*
 - **A batch is all or nothing.** If it's accepted, it adds exactly one to the version. In the new version, each key has what the batch's last change to it says, and every other key is as it was.\* No earlier snapshot sees any of it. It's refused just when it has more puts than there's room for, or puts a key that doesn't compare equal to itself, and then nothing changes.
 - **Pruning** doesn't change the stored keys and values that the present or any pinned snapshot sees. When `prune` returns 0, which it does if it's given no limit, every stored value is seen by one of those.
-- **A snapshot can be read exactly while it's pinned.** Once it's released it's refused for good, and releasing it unpins no other.
+- **A snapshot can be read exactly while it's pinned,** and a listing exactly while both of its snapshots are. Once a snapshot is released it's refused for good, and releasing it unpins no other.
 - **`size`** is the number of keys that `get` finds,\* and `stored_count()` is the number of stored values.
 - **A map never holds more than 2^32 - 1 values,** so every node's number fits in 32 bits.
 - **The skip list** links its nodes in order on every level, whatever the comparison says.
-- **`get`, `get_at`, `scan`, `cursor.next`, `release`, `prune` and `apply` always end, and don't panic,** apart from the cases under "What's checked at run time".
+- **`get`, `get_at`, `scan`, `cursor.next`, `release`, `prune` and `apply` always end, and don't panic,** apart from the cases under "What's checked at run time". The same goes for `changes` and its cursor's steps.\*
 
-The laws about several calls are in proved.stet, and definitions.stet and cursor.stet define the words that the claims use.
+The laws about several calls are in proved.stet, and definitions.stet, cursor.stet and changes.stet define the words that the claims use.
 
 ### Where the proofs stop
-- They're checked for maps from Int to Int, with any comparison. The claims about a single call are also checked for Text keys in their natural order, apart from those of `get_at`, and that `cursor.next` doesn't panic. Other types run the same code, and your program only proves the claims again if one of its own relies on them.
+- They're checked for maps from Int to Int, with any comparison. The claims about a single call are also checked for Text keys in their natural order, apart from those of `get_at`, and that a cursor's step doesn't panic. Other types run the same code, and your program only proves the claims again if one of its own relies on them.
 - They take a cursor to be used with the map that made it. They say nothing of a comparison that panics or never returns, or of running out of memory.
 - They assume the claims of Stet's own libraries.
 - They say nothing about time, or about how soon old values are freed without a call to `prune`.
@@ -94,8 +144,10 @@ These panic:
 ## What's only tested
 - **That finding a key takes logarithmic time, however many versions are kept.** A test counts the comparisons and the links that `get`, `get_at`, a put, a delete and a cursor's first step in the newest snapshot take, with up to 1,024 versions of a key. On average they have to stay within 2 log2 n comparisons, for n stored values.
 - That a scan doesn't pay for entries beyond its range, and that the map works with a million keys (test/large.stet).
+- **That a listing doesn't pay for keys that nobody has written.** A test makes 1,000 listings of 10 changes among a million keys, and a sample of them have to read no more than 2,000 links and stamps each. Others check that it doesn't pay for older history, pruning, deletes of absent keys or writes beyond its range.
+- That keys which come and go between two snapshots leave no nodes or stamps behind. A million such batches were measured by hand, and took the same memory as a thousand.
 - That float keys give the right answers under `natural_order`. The starred sentences don't cover them, since a NaN keeps that from being a total order.
 - That a batch prunes two values for each change, that memory stays bounded without calls to `prune`, and that freed nodes are reused.
-- `snapshot_count()`, that the seed decides the heights, and that another map's snapshot is refused as `:other_map`.
+- `snapshot_count()`, that the seed decides the heights, and that another map's snapshot is refused as `:other_map`, including which refusal a listing gives if one of its snapshots is another map's.
 
 tests/model.tests also checks the whole package against a plain version that copies the map for each snapshot. The tests of `Full` lower the map's capacity to a few values, so no test reaches the real limit.
