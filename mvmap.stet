@@ -6,7 +6,7 @@
 
 pub module
 
-part changes, cursor, definitions, lemmas, writes
+part changes, cursor, definitions, edits, lemmas, writes
 
 import ./key_order { KeyOrder }
 import ./nodes { NodeId }

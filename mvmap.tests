@@ -276,6 +276,31 @@ test "old values take up room until they're pruned, and a refused batch prunes n
   expect map.apply([:put("bee", 3)]) == 3
 }
 
+test "a full map refuses an edit only if a snapshot sees the value, and then changes nothing" {
+  var map = small_map(2), calls = 0
+  map.apply([:put("ant", 1)])
+  snapshot = map.snapshot()
+  map.apply([:put("bee", 2)])
+
+  expect map.edit_value("ant", _ => calls += 1) fails Full {}
+  expect map.edit_value("cat", _ => calls += 1) is none
+  expect calls == 0 and map.version == 2 and map.get("ant") == 1
+
+  expect map.edit_value("bee", value => value += 10) == 3
+  expect map.get_at(snapshot, "ant") == 1
+  map.release(snapshot)
+  expect map.edit_value("ant", value => value += 10) == 4
+  expect map.get("ant") == 11 and map.get("bee") == 12 and map.stored_count() == 2
+}
+
+test "an edit's copy can take the last room" {
+  var map = small_map(2)
+  map.apply([:put("ant", 1)])
+  snapshot = map.snapshot()
+  for version in 2..=3 { expect map.edit_value("ant", value => value += 1) == version }
+  expect map.get("ant") == 3 and map.get_at(snapshot, "ant") == 1
+}
+
 test "the last version is read like any other" {
   var map = VersionedMap { ..new_map(), version: Int.max_value() - 3 }
   map.apply([:put("ant", 1), :put("bee", 2)])

@@ -148,6 +148,9 @@ pub fn Pins.release(edit self, snapshot: Snapshot) fails Refusal {
   }
 }
 
+// Whether a snapshot pins any version in a lifetime.
+pub fn Pins.is_pinned(self, lifetime: Lifetime) -> Bool { @newest_within(lifetime) is not none }
+
 // Gives an old revision to the newest snapshot that sees it. Returns false if there's none.
 internal fn Pins.hold(edit self, id: NodeId, lifetime: Lifetime) -> Bool {
   proved require @holder(id) is none

@@ -1,4 +1,4 @@
-// The changes that a batch makes to the new version. Each step leaves a valid map.
+// The changes that a batch or an edit makes to the new version. Each step leaves a valid map.
 
 part of mvmap
 
@@ -12,7 +12,7 @@ fn VersionedMap.put(edit self, take key: K, take value: V) {
   if @revision_after(gap, @version, key) is some(id) and not @retire(gap, id) {
     @overwrite(gap, id, key, value)
   } else {
-    @insert(gap, key, value)
+    _ = @insert(gap, key, value)
   }
 }
 
@@ -51,8 +51,8 @@ fn VersionedMap.retire(edit self, gap: Gap, id: NodeId) -> Bool {
   true
 }
 
-// Adds a revision of a key that the present doesn't have.
-fn VersionedMap.insert(edit self, gap: Gap, take key: K, take value: V) {
+// Adds a revision of a key that the present doesn't have, and returns its node.
+fn VersionedMap.insert(edit self, gap: Gap, take key: K, take value: V) -> NodeId {
   proved require @is_present_unpinned() and @revisions.is_gap(gap) and @revisions.size < @capacity
   proved require if @is_ordered() {
     @is_gap_for(gap, @version, key) and @entry_in(@version, key) is none
@@ -69,6 +69,7 @@ fn VersionedMap.insert(edit self, gap: Gap, take key: K, take value: V) {
   proof pigeonhole_in_range(@present.keys(), each => Int(each), 0, 1 << 32)
   @size += 1
   @present = proof_only(@present.with_key(id))
+  id
 }
 
 // Puts a key's new revision in the node of one that no snapshot sees.

@@ -1,0 +1,99 @@
+// Editing a value in place, as a user sees it.
+
+import mvmap { Snapshot, VersionedMap, natural_order }
+
+type Letters = VersionedMap<Text, Int>
+
+fn one_key() -> Letters {
+  var map = Letters.new(natural_order, seed: 1)
+  map.apply([:put("a", 1)])
+  map
+}
+
+fn scanned(map: Letters, snapshot: Snapshot) -> Text {
+  var cursor = map.scan(snapshot), entries = List<Text>()
+  while cursor.next(map) is some(entry) { entries.push("{entry.key}={entry.value}") }
+  entries.join(" ")
+}
+
+test "an edit changes one key, and stores no more values" {
+  var map = Letters.new(natural_order, seed: 1)
+  expect map.apply([:put("a", 1), :put("b", 2)]) == 1
+  expect map.edit_value("a", value => value += 10) == 2
+  expect map.get("a") == 11 and map.get("b") == 2
+  expect map.size == 2 and map.stored_count() == 2
+}
+
+test "editing a key that isn't there calls nothing, and makes no version" {
+  var map = one_key(), calls = 0
+  expect map.edit_value("z", _ => calls += 1) is none
+  expect calls == 0 and map.version == 1
+
+  // A snapshot keeps the deleted value in the map.
+  if each(false, true) { _ = map.snapshot() }
+  expect map.apply([:delete("a")]) == 2
+  expect map.edit_value("a", _ => calls += 1) is none
+  expect calls == 0 and map.version == 2
+}
+
+test "each edit makes one version, even if it changes nothing" {
+  var map = one_key()
+  expect map.edit_value("a", _ => {}) == 2
+  expect map.edit_value("a", value => value *= 3) == 3
+  expect map.edit_value("a", value => value += 4) == 4
+  expect map.apply([:put("b", 5)]) == 5
+  snapshot = map.snapshot()
+  expect snapshot.version == 5 and scanned(map, snapshot) == "a=7 b=5"
+}
+
+fn ignoring_case(a: Text, b: Text) -> Int { natural_order(a.lower_ascii(), b.lower_ascii()) }
+
+test "an edited key keeps its stored spelling, whether or not it's copied" {
+  var map = Letters.new(ignoring_case, seed: 1)
+  map.apply([:put("Ash", 1)])
+  if each(false, true) { _ = map.snapshot() }
+  expect map.edit_value("ASH", value => value += 1) == 2
+  snapshot = map.snapshot()
+  expect scanned(map, snapshot) == "Ash=2"
+}
+
+test "editing a NaN finds nothing" {
+  var map = VersionedMap<F64, Int>.new(natural_order, seed: 1)
+  map.apply([:put(1.5, 1)])
+  expect map.edit_value(0.0 / 0.0, value => value += 1) is none
+  expect map.version == 1 and map.get(1.5) == 1
+}
+
+test "a snapshot keeps its value, which is copied just once for a run of edits" {
+  var map = VersionedMap<Text, List<Int>>.new(natural_order, seed: 1)
+  map.apply([:put("log", [0])])
+  snapshot = map.snapshot()
+  var cursor = map.scan(snapshot)
+  for n in 1..=3 { expect map.edit_value("log", log => log.push(n)) == n + 1 }
+
+  expect (try map.get("log")) == [0, 1, 2, 3]
+  expect (try map.get_at(snapshot, "log")) == [0] and (try cursor.next(map)).value == [0]
+  expect map.size == 1 and map.stored_count() == 2
+}
+
+test "a listing counts an edit as a change, even if it changed nothing" {
+  var map = one_key()
+  map.apply([:put("b", 2)])
+  first = map.snapshot()
+  added = each(0, 10)
+  for _ in 0..each(1, 2) { _ = map.edit_value("b", value => value = 2 + added) }
+  second = map.snapshot()
+
+  var cursor = map.changes(first, second)
+  change = try cursor.next(map)
+  expect change.key == "b" and change.before == 2 and change.after == 2 + added
+  expect cursor.next(map) is none
+}
+
+test "the function may edit another map, such as the value itself" {
+  var maps = VersionedMap<Int, Letters>.new(natural_order, seed: 2)
+  maps.apply([:put(0, one_key())])
+  snapshot = maps.snapshot()
+  expect maps.edit_value(0, inner => _ = inner.edit_value("a", value => value += 1)) == 2
+  expect (try maps.get(0)).get("a") == 2 and (try maps.get_at(snapshot, 0)).get("a") == 1
+}
