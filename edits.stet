@@ -5,7 +5,7 @@ part of mvmap
 
 // Calls `change` once on a key's present value, as one new version, and returns that version. If
 // the key isn't there, it returns none, and if there's no room for a copy that it needs, it fails.
-// Either way `change` isn't called, and nothing changes.
+// Either way `change` isn't called, and nothing changes. Otherwise it also does a little pruning.
 pub fn VersionedMap.edit_value<K: Owned + Copy, V: Owned + Copy>(
   edit self,
   key: K,
@@ -19,6 +19,9 @@ pub fn VersionedMap.edit_value<K: Owned + Copy, V: Owned + Copy>(
   @version += 1
   renewed = @renew(gap, id)
   change(edit @revisions.item(renewed).value)
+
+  // This comes last, since removing a node would have spoiled the gap.
+  @prune(pruning_per_change)
   @version
 }
 

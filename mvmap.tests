@@ -209,6 +209,28 @@ test "a batch prunes two waiting values for each of its changes, and no more" {
   expect map.prune(0) == max(10 - 2 * change_count, 0)
 }
 
+test "an edit prunes two waiting values, unless it finds no key" {
+  var map = new_map()
+  map.apply(List.filled_by(10, n => :put("{n}", n)))
+  snapshot = map.snapshot()
+  map.apply(List.filled_by(10, n => :put("{n}", 0)))
+  map.release(snapshot)
+
+  expect map.edit_value("ant", _ => {}) is none and map.prune(0) == 10
+  expect map.edit_value("0", _ => {}) == 3 and map.prune(0) == 8
+}
+
+test "memory stays bounded for a caller who only edits, and never prunes" {
+  var map = new_map()
+  map.apply([:put("ant", 0)])
+  for tick in 0..100 {
+    snapshot = map.snapshot()
+    _ = map.edit_value("ant", value => value += 1)
+    expect map.get_at(snapshot, "ant") == tick and map.stored_count() == 2
+    map.release(snapshot)
+  }
+}
+
 test "memory stays bounded for a caller who never prunes" {
   var map = new_map()
   for tick in 0..100 {
@@ -299,6 +321,20 @@ test "an edit's copy can take the last room" {
   snapshot = map.snapshot()
   for version in 2..=3 { expect map.edit_value("ant", value => value += 1) == version }
   expect map.get("ant") == 3 and map.get_at(snapshot, "ant") == 1
+}
+
+test "a refused edit prunes nothing" {
+  var map = small_map(2)
+  map.apply([:put("ant", 1)])
+  released = map.snapshot()
+  map.apply([:put("ant", 2)])
+  map.release(released)
+  _ = map.snapshot()
+
+  expect map.edit_value("ant", value => value += 1) fails Full {}
+  expect map.prune(0) == 1
+  map.prune()
+  expect map.edit_value("ant", value => value += 1) == 3
 }
 
 test "the last version is read like any other" {

@@ -18,9 +18,9 @@ type Listing { cursor: ChangeCursor<Int>, first: Size, second: Size, remaining: 
 type Trial {
   map: VersionedMap<Int, Int>,
   present: Contents = Map(),
-  batch_count: Int = 0,
-  // Every put has a value of its own, so a stale one can't pass for the right one.
-  put_count: Int = 0,
+  version: Int = 0,
+  // Every put and edit leaves a value of its own, so a stale one can't pass for the right one.
+  value_count: Int = 0,
   readers: List<Reader> = [],
   scans: List<Scan> = [],
   listings: List<Listing> = [],
@@ -32,6 +32,7 @@ type End = open | closed_at(Int) | open_at(Int)
 // A u8 picks one of the readers, scans or listings so far, counting back from the newest.
 type Step =
   | apply(List<Write>)
+  | edit_value(Int)
   | snapshot
   | release(u8)
   | look_up(u8, Int)
@@ -54,6 +55,7 @@ fn picked(count: Size, pick: u8) -> Size? {
 fn Trial.run(edit self, step: Step) {
   match step {
     :apply(writes) => @apply(writes)
+    :edit_value(key) => @edit_value(key)
     :snapshot => @readers.push(Reader { snapshot: @map.snapshot(), contents: @present })
     :release(pick) => if picked(@readers.size, pick) is some(at) { @release(at) }
     :look_up(pick, key) => if picked(@readers.size, pick) is some(at) { @look_up(at, key) }
@@ -71,7 +73,7 @@ fn Trial.run(edit self, step: Step) {
     :prune_all => @prune_all()
   }
 
-  expect @map.size == @present.size and @map.version == @batch_count
+  expect @map.size == @present.size and @map.version == @version
   expect @map.snapshot_count() == @readers.count(reader => not reader.is_released)
 }
 
@@ -80,9 +82,9 @@ fn Trial.apply(edit self, writes: [Write]) {
   for write in writes {
     match write {
       :put(key) => {
-        @put_count += 1
-        @present[key] = @put_count
-        batch.push(:put(key, @put_count))
+        @value_count += 1
+        @present[key] = @value_count
+        batch.push(:put(key, @value_count))
       }
       :delete(key) => {
         _ = @present.swap_remove(key)
@@ -91,8 +93,25 @@ fn Trial.apply(edit self, writes: [Write]) {
     }
   }
 
-  @batch_count += 1
-  expect @map.apply(batch) == @batch_count
+  @version += 1
+  expect @map.apply(batch) == @version
+}
+
+fn Trial.edit_value(edit self, key: Int) {
+  @value_count += 1
+  var handed = List<Int>()
+  version = @map.edit_value(key, value => {
+    handed.push(value)
+    value = @value_count
+  })
+
+  if @present.get(key) is some(value) {
+    @version += 1
+    expect version == @version and handed == [value]
+    @present[key] = @value_count
+  } else {
+    expect version is none and handed.is_empty()
+  }
 }
 
 fn Trial.release(edit self, at: Size) {
@@ -167,7 +186,7 @@ fn Trial.list(edit self, first: Size, second: Size, low: End, high: End) {
     return
   }
 
-  // Two values are equal only if they're from the same put.
+  // Two values are equal only if they're from the same put or edit.
   var keys = Set.of(before.contents.keys()), remaining = List<Row>()
   keys.extend(after.contents.keys())
   for key in keys.keys().sorted() {
@@ -261,7 +280,7 @@ fn random_write(edit rng: random.Rng, key_count: Int) -> Write {
 
 fn random_step(edit rng: random.Rng, key_count: Int) -> Step {
   pick = u8(rng.below(8))
-  match rng.below(24) {
+  match rng.below(28) {
     0..=3 => :apply(List.filled_by(rng.below(12), _ => random_write(edit rng, key_count)))
     4 => :snapshot
     5 => :release(pick)
@@ -276,6 +295,7 @@ fn random_step(edit rng: random.Rng, key_count: Int) -> Step {
       random_end(edit rng, key_count),
     )
     12..=16 => :advance_listing(pick)
+    17..=20 => :edit_value(rng.below(key_count))
     else => :advance(pick)
   }
 }
@@ -285,6 +305,6 @@ fn random_step(edit rng: random.Rng, key_count: Int) -> Step {
 test "it agrees with whole copies over a long run" (seed: Int) {
   var trial = Trial.new(seed), rng = random.stream(seed, 1)
   key_count = 2 << rng.below(8)
-  for _ in 0..800 { trial.run(random_step(edit rng, key_count)) }
+  for _ in 0..950 { trial.run(random_step(edit rng, key_count)) }
   trial.finish()
 }
