@@ -375,7 +375,7 @@ test "the seed decides the skip list's heights" {
   expect (search_lengths(seed) == search_lengths(other)) == (seed == other)
 }
 
-type Search = get | get_at | scan | put | delete
+type Search = get | get_at | scan | put | edit_value | delete
 
 // Searches for each key once for each snapshot, where snapshot n gives every key the value n.
 fn search_all(edit map: VersionedMap<Int, Int>, search: Search, snapshots: [Snapshot], limit: Int) {
@@ -395,6 +395,7 @@ fn search_all(edit map: VersionedMap<Int, Int>, search: Search, snapshots: [Snap
           expect cursor.next(map)?.key == key
         }
         :put => map.apply([:put(key, -1)])
+        :edit_value => expect map.edit_value(key, value => value = -1) is not none
         :delete => map.apply([:delete(key)])
       }
     }
@@ -470,6 +471,14 @@ test "a listing doesn't pay for older history, for pruning or for deleting absen
 
   (first, second) = each((earlier, later), (later, earlier))
   expect count_changes(map, first, second, limit: 250) == 1
+}
+
+test "a listing finds a few edits among many keys, and doesn't pay for the others" {
+  var map = even_keys(4096, seed: each(0..3))
+  first = map.snapshot()
+  for key in [1000, 4000, 7000, 4000] { _ = map.edit_value(key, value => value += 1) }
+  second = map.snapshot()
+  expect count_changes(map, first, second, limit: 750) == 3
 }
 
 test "a listing doesn't pay for writes beyond its range" {

@@ -1,5 +1,6 @@
-// Runs a million keys, a hundred thousand snapshots of one key and a million batches through the
-// built package. It checks every answer, and prints the time that each part takes.
+// Runs a million keys, a hundred thousand snapshots of one key, a million batches and a million
+// edits through the built package. It checks every answer, and prints the time that each part
+// takes.
 
 import mvmap { VersionedMap, natural_order }
 
@@ -10,8 +11,10 @@ const batch_size = 100
 const snapshot_count = 100_000
 const flush_count = 1000
 const batch_count = 1_000_000
+const append_count = 1_000_000
 
 data WrongAnswer { part: Text }
+data TooSlow { part: Text }
 
 fn timed<E>(part: Str, count: Int, is_right: fn() -> Bool fails E) {
   start = Clock.monotonic()
@@ -103,6 +106,15 @@ fn many_keys(order: Str, key_at: fn(Int) -> Int) {
   map.release(later)
   map.release(snapshot)
   timed("  prune", key_count, () => map.prune() == 0 and map.stored_count() == key_count)
+  timed("  edit", key_count, () => {
+    for n in 0..key_count { _ = map.edit_value(key_at(n), value => value += n) }
+    map.stored_count() == key_count
+  })
+
+  if not every n in 0..key_count { map.get(key_at(n)) == n - 1 } {
+    fail WrongAnswer { part: "edit" }
+  }
+
   timed("  delete", key_count, () => {
     write_all(edit map, n => :delete(key_at(n)))
     map.stored_count() == 0
@@ -200,6 +212,41 @@ fn many_batches() {
   })
 }
 
+// Grows one key's list by edits, and returns the time that they took.
+fn time_appends(count: Size, is_pinned: Bool) -> Duration {
+  var map = VersionedMap<Text, List<Int>>.new(natural_order, seed: 5)
+  map.apply([:put("log", [])])
+  if is_pinned { _ = map.snapshot() }
+
+  start = Clock.monotonic()
+  for n in 0..count { _ = map.edit_value("log", log => log.push(n)) }
+  time = Clock.monotonic() - start
+
+  is_right = map.get("log") is some(log)
+    and log == List.filled_by(count, n => n)
+    and map.version == count + 1
+    and map.stored_count() == if is_pinned { 2 } else { 1 }
+  if not is_right { fail WrongAnswer { part: "append" } }
+  time
+}
+
+// One long run should take as long as ten short ones, and would take ten times that if each edit
+// copied the list. The best of three tries counts, since the machine may be busy.
+fn many_appends(title: Str, is_pinned: Bool) {
+  Console.print("{append_count.with_commas()} appends {title}")
+  var short = 1h, long = 1h
+  for _ in 0..3 {
+    var total = 0s
+    for _ in 0..10 { total += time_appends(append_count / 10, is_pinned) }
+    short = min(short, total)
+    long = min(long, time_appends(append_count, is_pinned))
+  }
+
+  report("  append, in ten runs", append_count, short)
+  report("  append, in one run", append_count, long)
+  if long > short * 4 { fail TooSlow { part: "append" } }
+}
+
 fn main() {
   many_keys("ascending", n => n)
   many_keys("scattered", scattered)
@@ -207,4 +254,6 @@ fn main() {
   small_flushes("ascending", n => n)
   small_flushes("scattered", scattered)
   many_batches()
+  many_appends("with no snapshot", is_pinned: false)
+  many_appends("after a snapshot", is_pinned: true)
 }

@@ -97,3 +97,13 @@ test "the function may edit another map, such as the value itself" {
   expect maps.edit_value(0, inner => _ = inner.edit_value("a", value => value += 1)) == 2
   expect (try maps.get(0)).get("a") == 2 and (try maps.get_at(snapshot, 0)).get("a") == 1
 }
+
+// test/large.stet times this.
+test "a million appends leave one list" {
+  set_time_limit(120s)
+  var map = VersionedMap<Text, List<Int>>.new(natural_order, seed: 1)
+  map.apply([:put("log", [])])
+  for n in 0..1_000_000 { _ = map.edit_value("log", log => log.push(n)) }
+  expect (try map.get("log")) == List.filled_by(1_000_000, n => n)
+  expect map.version == 1_000_001 and map.stored_count() == 1
+}
