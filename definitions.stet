@@ -191,8 +191,8 @@ pub spec fn VersionedMap.has_same_puts(
   }
 }
 
-// Whether the present version now has this entry for one key, as its own put, and what it had for
-// all the others.
+// Whether the present version now has this entry for one key, as its own put, and what an earlier
+// map's present version had for all the others.
 spec fn VersionedMap.changed_only(
   self,
   before: VersionedMap<K, V>,
@@ -204,8 +204,8 @@ spec fn VersionedMap.changed_only(
       identical(@entry_in(@version, key), entry)
         and @put_version(@version, key) == if entry is none { none } else { some(@version) }
     } else {
-      identical(@entry_in(@version, key), before.entry_in(@version, key))
-        and @put_version(@version, key) == before.put_version(@version, key)
+      identical(@entry_in(@version, key), before.entry_in(before.version, key))
+        and @put_version(@version, key) == before.put_version(before.version, key)
     }
   }
 }
@@ -215,6 +215,24 @@ spec fn VersionedMap.is_only_in_present(self, id: NodeId) -> Bool {
   @sees(@version, id) and every snapshot: Snapshot {
     if @is_live(snapshot) { not @sees(snapshot.version, id) }
   }
+}
+
+// Whether a snapshot sees a key's present value.
+pub spec fn VersionedMap.is_value_pinned(self, key: K) -> Bool {
+  @node_in(@version, key) is some(id) and not @is_only_in_present(id)
+}
+
+// Whether a node has the key and the value that a node of an earlier map did.
+spec fn VersionedMap.has_same_contents(
+  self,
+  before: VersionedMap<K, V>,
+  id: NodeId,
+  earlier_id: NodeId,
+) -> Bool {
+  @revisions.stored(id) is some(now)
+    and before.revisions.stored(earlier_id) is some(earlier)
+    and identical(now.key, earlier.key)
+    and identical(now.value, earlier.value)
 }
 
 // The key of the revision in a node.

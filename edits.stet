@@ -11,29 +11,128 @@ pub fn VersionedMap.edit_value<K: Owned + Copy, V: Owned + Copy>(
   key: K,
   change: fn(edit V),
 ) -> Version? fails Full {
+  spec found = (old self).entry_in(old @version, key)
+  spec is_full = (old self).stored_count() == old @capacity
+
+  claim if @is_ordered() { fails == (is_full and (old self).is_value_pinned(key)) }
+  claim if succeeds and @is_ordered() { (result is none) == (found is none) }
+  claim if succeeds and result is some(version) {
+    version == @version == old @version + 1
+  } else {
+    identical(self, old self)
+  }
+
+  // The key keeps its spelling, and counts as put by the new version. No other key changes.
+  claim if succeeds and @is_ordered() and found is some(entry) {
+    @value_in(@version, key) is some(value) and @changed_only(old self, key, (entry.0, value))
+  }
+
+  // No earlier snapshot sees the edit.
+  claim @keeps_pinned_versions(old self)
+
+  @change_value(try @start_edit(key), change)
+  @version
+}
+
+// Makes an edit's version, in which the key has a revision of its own that's just like its last
+// one, and returns that revision's node.
+fn VersionedMap.start_edit<K: Owned + Copy, V: Owned + Copy>(edit self, key: K) -> NodeId?
+    fails Full {
+  spec found = (old self).entry_in(old @version, key)
+  spec is_full = (old self).stored_count() == old @capacity
+
+  claim never panics except [out_of_versions, nodes.out_of_upper_links]
+  claim before out_of_versions() { old @version == (1 << 63) - 2 }
+  claim terminates
+  claim if @is_ordered() { fails == (is_full and (old self).is_value_pinned(key)) }
+  claim if succeeds and @is_ordered() { (result is none) == (found is none) }
+  claim if succeeds and result is some(id) {
+    @version == old @version + 1 and @is_present_unpinned() and @is_new(id)
+  } else {
+    identical(self, old self)
+  }
+
+  claim if succeeds and @is_ordered() and result is some(id) {
+    @node_in(@version, key) == id and @changed_only(old self, key, found)
+  } by {
+    keys_are_unique(self, @version)
+  }
+
+  claim @keeps_pinned_versions(old self)
+
   gap = @find_gap(@version, key)
   id = try @revision_after(gap, @version, key)
   if @stored_count() == @capacity and @pins.is_pinned(@revisions.item(id).lifetime) { fail Full {} }
   if @version + 1 == open_end { out_of_versions() }
 
   @version += 1
+  proof same_revisions_give_same_entries(self, @version, old self, old @version)
   renewed = @renew(gap, id)
-  change(edit @revisions.item(renewed).value)
 
-  // This comes last, since removing a node would have spoiled the gap.
+  // This can't come sooner, since removing a node would spoil the gap.
+  spec unpruned = self
   @prune(pruning_per_change)
-  @version
+  proof same_revisions_give_same_entries(self, @version, unpruned, @version)
+  renewed
 }
 
 // Gives a key a revision that begins in the new version, with the spelling and the value that it
 // has now. Returns that revision's node, which is the same one unless a snapshot sees it.
 fn VersionedMap.renew<K: Owned + Copy, V: Owned + Copy>(edit self, gap: Gap, id: NodeId) -> NodeId {
-  if @retire(gap, id) {
-    retired = @revisions.item(id)
-    return @insert(gap, retired.key, retired.value)
+  proved require @is_present_unpinned() and @sees(@version, id)
+  proved require @revisions.is_gap(gap) and @revisions.following(gap) == id
+  proved require @revisions.size < @capacity or @is_only_in_present(id)
+  proved require if @is_ordered() { @is_gap_for(gap, @version, @key_at(id)) }
+  claim @keeps_pinned_versions(old self) and @is_new(result)
+  claim @has_same_contents(old self, result, id)
+  claim if @is_ordered() { @changed_only_to(old self, result) }
+
+  if not @retire(gap, id) {
+    @redate(gap, id)
+    return id
+  }
+
+  retired = @revisions.item(id)
+  @insert(gap, retired.key, retired.value)
+}
+
+// Has a present revision that no snapshot sees begin in the new version.
+fn VersionedMap.redate(edit self, gap: Gap, id: NodeId) {
+  proved require @is_present_unpinned() and @is_only_in_present(id)
+  proved require @revisions.is_gap(gap) and @revisions.following(gap) == id
+  claim @keeps_pinned_versions(old self) and @is_new(id) and @has_same_contents(old self, id, id)
+  claim if @is_ordered() { @changed_only_to(old self, id) } by {
+    keys_are_unique(self, @version)
+    keys_are_unique(old self, @version)
   }
 
   @revisions.item(id).lifetime.first = @version
   @revisions.touch(gap, @version)
-  id
+}
+
+// Hands the caller's function the value of a revision that began in the new version.
+fn VersionedMap.change_value(edit self, id: NodeId, change: fn(edit V)) {
+  proved require @is_present_unpinned() and @is_new(id)
+  claim @keeps_pinned_versions(old self) and @is_new(id)
+  claim identical(@key_at(id), (old self).key_at(id))
+  claim if @is_ordered() { @changed_only_to(old self, id) } by {
+    keys_are_unique(self, @version)
+    keys_are_unique(old self, @version)
+  }
+
+  @revisions.edit_item(id, revision => change(edit revision.value))
+}
+
+// The claims above are written in terms of these definitions, which are never compiled.
+
+// Whether a node has a revision that began in the present version.
+spec fn VersionedMap.is_new(self, id: NodeId) -> Bool {
+  @revisions.stored(id) is some(revision)
+    and revision.lifetime == Lifetime { first: @version, end: open_end }
+}
+
+// Whether the present now has a node's key and value, and what it had for all the other keys.
+spec fn VersionedMap.changed_only_to(self, before: VersionedMap<K, V>, id: NodeId) -> Bool {
+  @revisions.stored(id) is some(revision)
+    and @changed_only(before, revision.key, (revision.key, revision.value))
 }

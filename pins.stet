@@ -149,7 +149,16 @@ pub fn Pins.release(edit self, snapshot: Snapshot) fails Refusal {
 }
 
 // Whether a snapshot pins any version in a lifetime.
-pub fn Pins.is_pinned(self, lifetime: Lifetime) -> Bool { @newest_within(lifetime) is not none }
+pub fn Pins.is_pinned(self, lifetime: Lifetime) -> Bool {
+  claim result == any snapshot: Snapshot { @is_live(snapshot) and lifetime.has(snapshot.version) }
+
+  newest = @newest_within(lifetime)
+  prove if newest is some(pin) {
+    @is_live(Snapshot { version: pin.0, serial: pin.1, map_seed: @map_seed })
+  }
+
+  newest is not none
+}
 
 // Gives an old revision to the newest snapshot that sees it. Returns false if there's none.
 internal fn Pins.hold(edit self, id: NodeId, lifetime: Lifetime) -> Bool {
@@ -163,6 +172,7 @@ internal fn Pins.hold(edit self, id: NodeId, lifetime: Lifetime) -> Bool {
   }
 
   claim result == (@holder(id) is not none)
+  claim if @holder(id) is some(snapshot) { @is_live(snapshot) }
   claim if @holder(id) is some(snapshot) { lifetime.first <= snapshot.version < lifetime.end }
   claim @keeps_snapshots(old self, none) and @keeps_holders(old self, id)
 

@@ -4,15 +4,22 @@ import ./mvmap {
   Bound, Change, ChangeCursor, Cursor, Snapshot, VersionedMap, kept_version_reads_the_same,
   kept_versions_list_the_same, natural_order, unchanged_keys_read_the_same,
 }
+import ./nodes
 
 pub type Numbers = VersionedMap<Int, Int>
 
 // Every call that changes a map.
-pub type Call = apply(List<Change<Int, Int>>) | snapshot | release(Snapshot) | prune(Size)
+pub type Call =
+  | apply(List<Change<Int, Int>>)
+  | edit_value(Int, Int)
+  | snapshot
+  | release(Snapshot)
+  | prune(Size)
 
 fn make_call(edit map: Numbers, call: Call) {
   match call {
     :apply(batch) => _ = map.apply(batch) catch _ { return }
+    :edit_value(key, made) => _ = map.edit_value(key, value => value = made) catch _ { return }
     :snapshot => _ = map.snapshot()
     :release(snapshot) => map.release(snapshot) catch _ {}
     :prune(limit) => map.prune(limit)
@@ -265,6 +272,28 @@ proof fn named_keys_are_put_anew(map: Numbers, batch: [Change<Int, Int>], key: I
   }
 
   if batch.size > 0 { named_keys_are_put_anew(map, batch[..batch.size - 1], key) }
+}
+
+// An edit calls its function once if it makes a version, and otherwise never. The function is
+// handed the key's value, and the key then has what it left, which here can be anything at all.
+// Returns each value that the function was handed.
+pub fn edit_to(edit map: Numbers, key: Int, made: Int) -> List<Int> {
+  claim never panics except [mvmap.out_of_versions, nodes.out_of_upper_links]
+  claim terminates
+  claim result.size == map.version - old map.version and result.size <= 1
+  claim if map.is_ordered() and result is [handed] {
+    (old map).value_in(old map.version, key) == handed and map.value_in(map.version, key) == made
+  }
+
+  var handed = List<Int>()
+  _ = map.edit_value(key, value => {
+    handed.push(value)
+    value = made
+  }) catch _ {
+    return handed
+  }
+
+  handed
 }
 
 // A listing's step doesn't panic on the map that it came from, even once a snapshot is released.

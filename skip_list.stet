@@ -63,6 +63,14 @@ pub fn SkipList.replace(edit self, id: NodeId, take item: T) {
   @item(id) = item
 }
 
+// Changes an item where it is. It has to still belong in the same position.
+pub fn SkipList.edit_item(edit self, id: NodeId, change: fn(edit T)) {
+  claim (old self).has(id) and @has(id)
+  claim @changed_only(old self, id) and @has_same_shape(old self)
+
+  change(edit @item(id))
+}
+
 // Returns the node that follows this one, or none if it's the last.
 pub fn SkipList.after(self, id: NodeId) -> NodeId? {
   claim if @rank(id) >= 0 { @is_first_after(@rank(id), result) }

@@ -33,6 +33,8 @@ fn VersionedMap.retire(edit self, gap: Gap, id: NodeId) -> Bool {
   proved require @revisions.is_gap(gap) and @revisions.following(gap) == id
   claim @keeps_pinned_versions(old self)
   claim result or (@is_only_in_present(id) and identical(@revisions, old @revisions))
+  claim result == not (old self).is_only_in_present(id)
+  claim @revisions.size == old @revisions.size and @has_same_contents(old self, id, id)
   claim @revisions.is_gap(gap)
   claim every key: K {
     if (old self).is_gap_for(gap, @version, key) { @is_gap_for(gap, @version, key) }
@@ -59,6 +61,10 @@ fn VersionedMap.insert(edit self, gap: Gap, take key: K, take value: V) -> NodeI
   }
 
   claim @keeps_pinned_versions(old self)
+  claim @revisions.stored(result) is some(revision)
+    and identical(revision.key, old key)
+    and identical(revision.value, old value)
+    and revision.lifetime == Lifetime { first: @version, end: open_end }
   claim if @is_ordered() { @changed_only(old self, old key, (old key, old value)) } by {
     keys_are_unique(old self, @version)
   }

@@ -19,6 +19,13 @@ fn main() {
   empty = readings.snapshot()
   readings.apply([:put(0.5, "low"), :delete(1.5)])
   snapshot = readings.snapshot()
+  var edits = 0
+  _ = readings.edit_value(0.5, text => {
+    text.add("er")
+    edits += 1
+  })
+
+  Console.print("{readings.get(0.5) else "none"} after {edits} edit")
   var cursor = readings.scan(snapshot)
   while cursor.next(readings) is some(entry) { Console.print(entry.value) }
   var changes = readings.changes(empty, snapshot)
@@ -34,5 +41,6 @@ if grep '^Proved' report.txt; then
   exit 1
 fi
 
-test "$(stet run src/main.stet)" = "low
+test "$(stet run src/main.stet)" = "lower after 1 edit
+low
 0.5"
