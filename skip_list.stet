@@ -249,9 +249,10 @@ internal fn SkipList.insert(edit self, gap: Gap, take item: T, now: Int) -> Node
       }
     }
   } by {
-    // A link on one of its levels that starts before the gap also ends before it.
     prove was.follows(other, was.nodes.next(other, level), level)
     next = was.nodes.next(other, level)
+
+    // A link on one of its levels that starts before the gap also ends before it.
     prove if level < height and was.rank(other) <= place {
       next != head and was.rank(next) <= place
     }
@@ -354,6 +355,8 @@ internal fn SkipList.remove(edit self, id: NodeId) {
       prove was.follows(other, was.nodes.next(other, level), level)
       if was.nodes.next(other, level) == id {
         prove was.is_stamp_late_enough(id, level)
+
+        // It now ends where the node's own link did.
         prove @nodes.next(other, level) == was.nodes.next(id, level)
         prove @nodes.stamp_of(other, level)
           == max(was.nodes.stamp_of(other, level), was.nodes.stamp_of(id, level))
