@@ -1,5 +1,5 @@
 # mvmap
-An ordered map that remembers its past, so that a long scan can go on between writes. Each batch of puts and deletes makes one new version. A snapshot pins a version, and its lookups and cursors see just that version, whatever is written or pruned meanwhile. The map can also list what changed between two snapshots. It suits a storage engine's in-memory table, or a simulation that reports on one tick while it computes later ones.
+An ordered map that remembers its past, so that a long scan can go on between writes. Each batch of puts and deletes makes one new version. A snapshot pins a version, and its lookups and cursors see just that version, whatever is written or pruned meanwhile. The map can also edit a value in place, and list what changed between two snapshots. It suits a storage engine's in-memory table, or a simulation that reports on one tick while it computes later ones.
 
 Add it to a Stet project with `stet add PATH/TO/THIS/FOLDER local/mvmap`. It uses no ports.
 
@@ -28,6 +28,7 @@ demo/main.stet is a longer example.
 |-|-|
 | `VersionedMap<K, V>.new(compare, seed)` | Makes an empty map, at version 0. |
 | `apply(batch)` | Makes a list of `:put(key, value)` and `:delete(key)` changes, in order, as one new version, and returns its number. |
+| `edit_value(key, change)` | Calls your function to change a key's present value, as one new version, and returns its number. If the key isn't there, it returns none. |
 | `get(key)` | Returns a key's present value, or none. |
 | `snapshot()` | Pins the present version. |
 | `get_at(snapshot, key)` | Returns the value that a key had in that version, or none. |
@@ -39,12 +40,35 @@ demo/main.stet is a longer example.
 | `version`, `size` | The present version, and its number of keys. |
 | `snapshot_count()`, `stored_count()` | The snapshots that are still pinned, and the values in memory, including old ones. |
 
-- **Keys and values** can be of any types that own their data. They're never copied: reads borrow them from the map.
+- **Keys and values** can be of any types that own their data. Reads borrow them from the map. Only `edit_value` ever copies them, so it alone needs types that can be copied.
 - **The comparison** is a named function that returns a negative number, 0 or a positive number. It has to be a total order. `natural_order` uses the type's own `<`.
 - **A key has to compare equal to itself,** which under `natural_order` rules out one that is or holds a NaN. A batch that puts such a key fails with `UnorderedKey`, and changes nothing.
 - **Give each map its own seed.** It sets the skip list's heights, and it's how a map refuses another's snapshots and cursors, with `:other_map`. Maps with the same seed, such as a map and its copy, can't tell, and mixing theirs up may give wrong answers or panic.
 - **Release each snapshot,** since dropping one doesn't. Snapshots and cursors are plain values. A copy of a cursor goes on by itself, and a copy of a snapshot is the same snapshot.
-- **A map holds up to 2^32 - 1 values,** including old ones. A batch with more puts than there's room left fails with `Full`, and changes nothing.
+- **A map holds up to 2^32 - 1 values,** including old ones. A batch with more puts than there's room left fails with `Full`, and changes nothing. So does an edit that has no room for its copy.
+
+## Editing a value
+`edit_value` hands your function the value where it is, so appending to a list doesn't get slower as the list grows.
+
+```stet
+import local/mvmap { VersionedMap, natural_order }
+
+// An edit doesn't add a key, so the first item needs a put.
+fn append(edit logs: VersionedMap<Text, List<Int>>, name: Text, item: Int) {
+  if logs.edit_value(name, log => log.push(item)) is none { logs.apply([:put(name, [item])]) }
+}
+
+fn main() {
+  var logs = VersionedMap<Text, List<Int>>.new(natural_order, seed: Random.bytes(8).load_le64(0))
+  for item in 0..3 { append(edit logs, "log", item) }
+  if logs.get("log") is some(log) { Console.print("{log}") }  // Prints "[0, 1, 2]".
+}
+```
+
+- **Your function** may use your local variables. It returns nothing, and can't fail. It's called once if the edit makes a version, and not at all if the key isn't there or the edit is refused.
+- **An edit makes one version,** even if your function changes nothing, and can't be part of a batch. The key keeps its stored spelling.
+- **It costs one search for the key, plus your function,** however large the value is.
+- **But if a snapshot sees the value, the edit first copies it and its key,** since the snapshot has to keep the old one. Later edits change that copy in place, until you take another snapshot. So if you hold a new snapshot across every edit, you pay for a copy each time.
 
 ## Listing changes
 An incremental flush keeps the snapshot that it last wrote out, and writes just what has changed since.
@@ -80,22 +104,22 @@ fn main() {
 }
 ```
 
-- **A key is listed** if just one of the snapshots has it, or if they have it from different puts, even of an equal value. So `before` or `after` may be none, but never both. What happened in between doesn't show.
+- **A key is listed** if just one of the snapshots has it, or if they have it from different puts or edits, even of an equal value. So `before` or `after` may be none, but never both. What happened in between doesn't show.
 - **It's spelled** as in the second snapshot, or as in the first if the second lacks it.
 - **Any two pinned snapshots will do.** If the first is the newer one, the listing says how to undo the changes, still in the map's order.
 - **The cursor pins nothing.** Starting or stepping it is refused if either snapshot is released or is another map's.
 
 ## Pruning
-A value that's overwritten or deleted is freed at once if no snapshot sees it. Otherwise the newest snapshot that sees it holds it. When that's released, the value waits for pruning, which frees it or hands it to an older snapshot that still sees it. So one long-lived snapshot keeps only its own version, and adds no work to pruning until it's released.
+A value that's overwritten or deleted is freed at once if no snapshot sees it. Otherwise the newest snapshot that sees it holds it, as it does a value that an edit has copied. When that's released, the value waits for pruning, which frees it or hands it to an older snapshot that still sees it. So one long-lived snapshot keeps only its own version, and adds no work to pruning until it's released.
 
-Each batch prunes up to two waiting values for each of its changes, so you needn't call `prune` while writes keep coming. Call it to free them sooner, with a limit if the pause matters. The map reuses freed nodes, but doesn't shrink its list of them.
+Each batch prunes up to two waiting values for each of its changes, and each edit prunes up to two, so you needn't call `prune` while writes keep coming. Call it to free them sooner, with a limit if the pause matters. The map reuses freed nodes, but doesn't shrink its list of them.
 
 `release` takes time in proportion to the values that the snapshot held, which is a few milliseconds for a million. **To release many snapshots, go from oldest to newest, or prune once at the end.** If you go from newest to oldest and call `prune()` after each, an old value is looked at once for every snapshot that sees it.
 
 ## Speed
 Each stored value is a node of one skip list, sorted by key and then from newest to oldest. A lookup, a change and finding the start of a cursor's range take expected logarithmic time in the number of stored values. Any step of a cursor, including its first, also pays for the stored values that it skips because its snapshot doesn't see them. So for one key of an old snapshot, use `get_at`.
 
-A listing takes expected logarithmic time to start, and for each value that was put, overwritten or deleted since its older snapshot, even after its newer one. It doesn't pay for the other keys, since each link above the lowest level is stamped with a version, and passes over nothing that has changed later than that.
+A listing takes expected logarithmic time to start, and for each value that was put, edited, overwritten or deleted since its older snapshot, even after its newer one. It doesn't pay for the other keys, since each link above the lowest level is stamped with a version, and passes over nothing that has changed later than that.
 
 test/large.stet prints these times, here in nanoseconds on one machine, as the median of nine runs, for a million Int keys with Int values. Scattered keys are slower because they miss the cache.
 
@@ -111,26 +135,31 @@ test/large.stet prints these times, here in nanoseconds on one machine, as the m
 
 So listing 10 changes among a million keys takes about 30 µs, and looks at fewer than a thousand stored values.
 
+Editing an Int among those keys takes 10% to 20% longer than getting it. Appending to a list in a map of one key takes about 50 ns, whether the list grows to 100,000 items or to a million.
+
 Each value takes about 80 bytes, of which the stamps are 16. Measured against the package without them, they add up to 13% to the time of writes and pruning at that size, and about 25% to writes in a map of 100 keys. They add nothing to lookups and scans.
 
 ## What's proved
 A sentence with a star assumes that the comparison is a total order. That's proved of `natural_order` for Int and Text.
 
-- **A cursor yields exactly what a copy taken at its snapshot would:** each entry in its range, once and in order, and nothing else. That holds whatever batches, pruning, snapshots and releases of other snapshots come before or between its steps. A lookup in a snapshot gives what that copy would too.\*
-- **A listing yields each key in its range that differs between its two versions,** once and in order, with its two values and the right spelling, and nothing else. That holds whatever batches, pruning, snapshots and releases of other snapshots come before or between its steps. Replaying it on a copy of the first snapshot gives exactly the second, within the range.\*
+- **A cursor yields exactly what a copy taken at its snapshot would:** each entry in its range, once and in order, and nothing else. That holds whatever batches, edits, pruning, snapshots and releases of other snapshots come before or between its steps. A lookup in a snapshot gives what that copy would too.\*
+- **A listing yields each key in its range that differs between its two versions,** once and in order, with its two values and the right spelling, and nothing else. That holds whatever batches, edits, pruning, snapshots and releases of other snapshots come before or between its steps. Replaying it on a copy of the first snapshot gives exactly the second, within the range.\*
 - **Just the keys that a batch names count as changed by it.** Such a key differs from every earlier snapshot, unless neither that snapshot nor the new version has it. Any other key differs only if it did before the batch.\*
 - **A batch is all or nothing.** If it's accepted, it adds exactly one to the version. In the new version, each key has what the batch's last change to it says, and every other key is as it was.\* No earlier snapshot sees any of it. It's refused just when it has more puts than there's room for, or puts a key that doesn't compare equal to itself, and then nothing changes.
+- **An edit calls your function once if it makes a version, and otherwise never.** The function is handed the key's present value, and the key then has what it left, with its stored spelling. That key counts as put by the new version, and every other key is as it was.\* No earlier snapshot sees any of it.
+- **An edit adds exactly one to the version, or else changes nothing.** It returns none just when the key isn't there, and is refused just when the map is full and a snapshot sees the key's value.\*
 - **Pruning** doesn't change the stored keys and values that the present or any pinned snapshot sees. When `prune` returns 0, which it does if it's given no limit, every stored value is seen by one of those.
 - **A snapshot can be read exactly while it's pinned,** and a listing exactly while both of its snapshots are. Once a snapshot is released it's refused for good, and releasing it unpins no other.
 - **`size`** is the number of keys that `get` finds,\* and `stored_count()` is the number of stored values.
 - **A map never holds more than 2^32 - 1 values,** so every node's number fits in 32 bits.
 - **The skip list** links its nodes in order on every level, whatever the comparison says.
-- **`get`, `get_at`, `scan`, `cursor.next`, `release`, `prune` and `apply` always end, and don't panic,** apart from the cases under "What's checked at run time". The same goes for `changes` and its cursor's steps.\*
+- **`get`, `get_at`, `scan`, `cursor.next`, `release`, `prune` and `apply` always end, and don't panic,** apart from the cases under "What's checked at run time". So does `edit_value`, apart from what your function does. The same goes for `changes` and its cursor's steps.\*
 
 The laws about several calls are in proved.stet, and definitions.stet, cursor.stet and changes.stet define the words that the claims use.
 
 ### Where the proofs stop
-- They're checked for maps from Int to Int, with any comparison. The claims about a single call are also checked for Text keys in their natural order, apart from those of `get_at`, and that a cursor's step doesn't panic. Other types run the same code, and your program only proves the claims again if one of its own relies on them.
+- They're checked for maps from Int to Int, with any comparison. The claims about a single call are also checked for Text keys in their natural order, apart from those of `get_at` and `edit_value`, and that a cursor's step doesn't panic. Other types run the same code, and your program only proves the claims again if one of its own relies on them.
+- The claims about edits are checked for a function that records the value that it's handed, and leaves any value at all in its place. Other functions run the same code.
 - They take a cursor to be used with the map that made it. They say nothing of a comparison that panics or never returns, or of running out of memory.
 - They assume the claims of Stet's own libraries.
 - They say nothing about time, or about how soon old values are freed without a call to `prune`.
@@ -142,12 +171,13 @@ These panic:
 - Needing more than 2^32 links above the skip list's third level. That depends on the random heights, and a full map is expected to need about 2% of that.
 
 ## What's only tested
-- **That finding a key takes logarithmic time, however many versions are kept.** A test counts the comparisons and the links that `get`, `get_at`, a put, a delete and a cursor's first step in the newest snapshot take, with up to 1,024 versions of a key. On average they have to stay within 2 log2 n comparisons, for n stored values.
+- **That finding a key takes logarithmic time, however many versions are kept.** A test counts the comparisons and the links that `get`, `get_at`, a put, an edit, a delete and a cursor's first step in the newest snapshot take, with up to 1,024 versions of a key. On average they have to stay within 2 log2 n comparisons, for n stored values.
 - That a scan doesn't pay for entries beyond its range, and that the map works with a million keys (test/large.stet).
 - **That a listing doesn't pay for keys that nobody has written.** A test makes 1,000 listings of 10 changes among a million keys, and a sample of them have to read no more than 2,000 links and stamps each. Others check that it doesn't pay for older history, pruning, deletes of absent keys or writes beyond its range.
+- **That a run of edits doesn't pay for the value's size.** test/large.stet times a million appends to one list, with and without an earlier snapshot. They may take at most four times as long as ten runs of 100,000.
 - That keys which come and go between two snapshots leave no nodes or stamps behind. A million such batches were measured by hand, and took the same memory as a thousand.
 - That float keys give the right answers under `natural_order`. The starred sentences don't cover them, since a NaN keeps that from being a total order.
-- That a batch prunes two values for each change, that memory stays bounded without calls to `prune`, and that freed nodes are reused.
+- That a batch prunes two values for each change and an edit prunes two, that memory stays bounded without calls to `prune`, and that freed nodes are reused.
 - `snapshot_count()`, that the seed decides the heights, and that another map's snapshot is refused as `:other_map`, including which refusal a listing gives if one of its snapshots is another map's.
 
 tests/model.tests also checks the whole package against a plain version that copies the map for each snapshot. The tests of `Full` lower the map's capacity to a few values, so no test reaches the real limit.
