@@ -140,27 +140,31 @@ Editing an Int among those keys takes 10% to 20% longer than getting it. Appendi
 Each value takes about 80 bytes, of which the stamps are 16. Measured against the package without them, they add up to 13% to the time of writes and pruning at that size, and about 25% to writes in a map of 100 keys. They add nothing to lookups and scans.
 
 ## What's proved
-A sentence with a star assumes that the comparison is a total order. That's proved of `natural_order` for Int and Text.
+A rule with a star is proved only if the comparison is a total order. `natural_order` is proved to be one for Int and Text. It isn't one for floats, because of NaN.
 
-- **A cursor yields exactly what a copy taken at its snapshot would:** each entry in its range, once and in order, and nothing else. That holds whatever batches, edits, pruning, snapshots and releases of other snapshots come before or between its steps. A lookup in a snapshot gives what that copy would too.\*
-- **A listing yields each key in its range that differs between its two versions,** once and in order, with its two values and the right spelling, and nothing else. That holds whatever batches, edits, pruning, snapshots and releases of other snapshots come before or between its steps. Replaying it on a copy of the first snapshot gives exactly the second, within the range.\*
-- **Just the keys that a batch names count as changed by it.** Such a key differs from every earlier snapshot, unless neither that snapshot nor the new version has it. Any other key differs only if it did before the batch.\*
-- **A batch is all or nothing.** If it's accepted, it adds exactly one to the version. In the new version, each key has what the batch's last change to it says, and every other key is as it was.\* No earlier snapshot sees any of it. It's refused just when it has more puts than there's room for, or puts a key that doesn't compare equal to itself, and then nothing changes.
-- **An edit calls your function once if it makes a version, and otherwise never.** The function is handed the key's present value, and the key then has what it left, with its stored spelling. That key counts as put by the new version, and every other key is as it was.\* No earlier snapshot sees any of it.
-- **An edit adds exactly one to the version, or else changes nothing.** It returns none just when the key isn't there, and is refused just when the map is full and a snapshot sees the key's value.\*
-- **Pruning** doesn't change the stored keys and values that the present or any pinned snapshot sees. When `prune` returns 0, which it does if it's given no limit, every stored value is seen by one of those.
+- **A cursor yields exactly what a copy taken at its snapshot would.**\* It gives each entry in its range, once and in order, and nothing else. A lookup in a snapshot agrees with that copy too. Batches, edits, pruning, and taking or releasing other snapshots make no difference, even between a cursor's steps.
+- **A listing yields exactly the keys in its range that changed between its two snapshots.**\* It gives each once and in order, with its two values and the right spelling. Replaying it on a copy of the first snapshot gives exactly the second, within the range. Like a cursor, it stays right whatever else is done while its snapshots are pinned.
+- **A key changes only when a batch names it or you edit it.**\* It then counts as changed since every earlier snapshot, even if its value is equal, unless neither that snapshot nor the new version has it.
+- **A batch is seen whole or not at all.**\* In the new version, each key has what the batch's last change to it says, and every other key is as it was. No earlier snapshot sees any of it.
+- **A batch either adds exactly one to the version, or is refused and changes nothing.** It's refused just when it has more puts than there's room for, or puts a key that doesn't compare equal to itself.
+- **After an edit, the key has just what your function made of its value.**\* The key keeps its stored spelling, and every other key is as it was. No earlier snapshot sees the edit.
+- **An edit either calls your function once and adds exactly one to the version, or doesn't call it and changes nothing.**
+- **An edit returns none just when the key isn't there.**\* It's refused just when the map is full and a snapshot sees the key's value.
+- **Pruning doesn't change the stored keys and values that the present or any pinned snapshot sees.** When `prune` returns 0, which it does if it's given no limit, the map stores no others.
 - **A snapshot can be read exactly while it's pinned,** and a listing exactly while both of its snapshots are. Once a snapshot is released it's refused for good, and releasing it unpins no other.
-- **`size`** is the number of keys that `get` finds,\* and `stored_count()` is the number of stored values.
-- **A map never holds more than 2^32 - 1 values,** so every node's number fits in 32 bits.
-- **The skip list** links its nodes in order on every level, whatever the comparison says.
-- **`get`, `get_at`, `scan`, `cursor.next`, `release`, `prune` and `apply` always end, and don't panic,** apart from the cases under "What's checked at run time". So does `edit_value`, apart from what your function does. The same goes for `changes` and its cursor's steps.\*
+- **`size` is the number of keys that `get` finds.**\*
+- **`stored_count()` is the number of stored values,** and is never more than 2^32 - 1.
+- **`get`, `get_at`, `scan`, `cursor.next`, `release`, `prune`, `apply` and `edit_value` always end, and don't panic,** apart from the cases under "What's checked at run time".
+- **`changes` and a listing's steps always end, and don't panic.**\*
+- **Every level of the skip list keeps its nodes in the same order as the lowest.**
 
 The laws about several calls are in proved.stet, and definitions.stet, cursor.stet and changes.stet define the words that the claims use.
 
 ### Where the proofs stop
-- They're checked for maps from Int to Int, with any comparison. The claims about a single call are also checked for Text keys in their natural order, apart from those of `get_at` and `edit_value`, and that a cursor's step doesn't panic. Other types run the same code, and your program only proves the claims again if one of its own relies on them.
-- The claims about edits are checked for a function that records the value that it's handed, and leaves any value at all in its place. Other functions run the same code.
-- They take a cursor to be used with the map that made it. They say nothing of a comparison that panics or never returns, or of running out of memory.
+- They're checked for maps from Int to Int, with any comparison. Most claims about a single call are also checked for Text keys in their natural order. Other types run the same code, and your program only proves the claims again if one of its own relies on them.
+- The rules about edits are checked with one stand-in for your function, which notes the value that it's handed and replaces it with any value at all. Other functions run the same code.
+- They assume that each snapshot and cursor is used with the map that made it, and not with a copy of that map.
+- They say nothing of a comparison or an edit's function that panics or never returns, or of running out of memory.
 - They assume the claims of Stet's own libraries.
 - They say nothing about time, or about how soon old values are freed without a call to `prune`.
 
@@ -176,7 +180,7 @@ These panic:
 - **That a listing doesn't pay for keys that nobody has written.** A test makes 1,000 listings of 10 changes among a million keys, and a sample of them have to read no more than 2,000 links and stamps each. Others check that it doesn't pay for older history, pruning, deletes of absent keys or writes beyond its range.
 - **That a run of edits doesn't pay for the value's size.** test/large.stet times a million appends to one list, with and without an earlier snapshot. They may take at most four times as long as ten runs of 100,000.
 - That keys which come and go between two snapshots leave no nodes or stamps behind. A million such batches were measured by hand, and took the same memory as a thousand.
-- That float keys give the right answers under `natural_order`. The starred sentences don't cover them, since a NaN keeps that from being a total order.
+- That float keys give the right answers under `natural_order`. The starred rules don't cover them.
 - That a batch prunes two values for each change and an edit prunes two, that memory stays bounded without calls to `prune`, and that freed nodes are reused.
 - `snapshot_count()`, that the seed decides the heights, and that another map's snapshot is refused as `:other_map`, including which refusal a listing gives if one of its snapshots is another map's.
 
