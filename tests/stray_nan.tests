@@ -1,0 +1,74 @@
+// The usual hand-written comparison of floats calls a NaN equal to every key.
+
+import mvmap { Snapshot, UnorderedKey, VersionedMap, natural_order }
+
+type Readings = VersionedMap<F64, Text>
+
+const nan = 0.0 / 0.0
+
+fn by_hand(a: F64, b: F64) -> Int {
+  if a < b { -1 } else if a > b { 1 } else { 0 }
+}
+
+fn by_hand_reversed(a: F64, b: F64) -> Int { by_hand(b, a) }
+
+fn three_keys(take compare: fn(F64, F64) -> Int, seed: Int) -> Readings {
+  var map = Readings.new(compare, seed)
+  map.apply([:put(1.0, "a"), :put(2.0, "b"), :put(3.0, "c")])
+  map
+}
+
+fn scanned(map: Readings, snapshot: Snapshot) -> Text {
+  var cursor = map.scan(snapshot), entries = List<Text>()
+  while cursor.next(map) is some(entry) { entries.push("{entry.key}={entry.value}") }
+  entries.join(" ")
+}
+
+fn scanned_now(take map: Readings) -> Text {
+  snapshot = map.snapshot()
+  scanned(map, snapshot)
+}
+
+test "a batch that puts a NaN is refused whole, whichever way the keys go" (seed: Int) {
+  is_reversed = each(false, true)
+  var map = if is_reversed { three_keys(by_hand_reversed, seed) } else { three_keys(by_hand, seed) }
+  expect map.apply([:put(4.0, "d"), :put(nan, "x")]) fails UnorderedKey {}
+  expect map.version == 1
+  expect scanned_now(map) == if is_reversed { "3=c 2=b 1=a" } else { "1=a 2=b 3=c" }
+}
+
+test "a batch is refused if it deletes a NaN, or empties the map and then puts one" (seed: Int) {
+  var map = three_keys(by_hand, seed)
+  expect map.apply([:delete(nan)]) fails UnorderedKey {}
+  expect map.apply([:delete(1.0), :delete(2.0), :delete(3.0), :put(nan, "x")]) fails UnorderedKey {}
+  expect map.version == 1 and map.get(1.0) == "a" and map.get(2.0) == "b" and map.get(3.0) == "c"
+}
+
+test "an edit of a NaN finds nothing" (seed: Int) {
+  var map = three_keys(by_hand, seed), calls = 0
+  expect map.edit_value(nan, _ => calls += 1) is none
+  expect calls == 0 and map.version == 1 and map.get(1.0) == "a"
+}
+
+test "two keys are enough to refuse a NaN, though a deleted one comes first" (seed: Int) {
+  var map = three_keys(by_hand, seed)
+  snapshot = map.snapshot()
+  expect map.apply([:delete(1.0)]) == 2
+  expect map.apply([:put(nan, "x")]) fails UnorderedKey {}
+  expect scanned(map, snapshot) == "1=a 2=b 3=c" and scanned_now(map) == "2=b 3=c"
+}
+
+test "the keys at both ends, and beyond them, are accepted" (seed: Int) {
+  var map = three_keys(by_hand, seed)
+  far = F64.infinity()
+  expect map.apply([:put(1.0, "p"), :put(3.0, "q"), :put(-far, "r"), :put(far, "s"), :delete(2.0)])
+    == 2
+  expect scanned_now(map) == "{-far}=r 1=p 3=q {far}=s"
+}
+
+test "the natural order accepts deleting a NaN, and refuses putting one" (seed: Int) {
+  var map = three_keys(natural_order, seed)
+  expect map.apply([:delete(nan)]) == 2
+  expect map.apply([:put(nan, "x")]) fails UnorderedKey {}
+  expect scanned_now(map) == "1=a 2=b 3=c"
+}
