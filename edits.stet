@@ -22,6 +22,9 @@ pub fn VersionedMap.edit_value<K: Owned + Copy, V: Owned + Copy>(
     identical(self, old self)
   }
 
+  // Whatever the comparison, a key that's equal to every key isn't found in a map of two or more.
+  claim if old @size >= 2 and (old self).equals_every_key(key) { succeeds and result is none }
+
   // The key keeps its spelling, and counts as put by the new version. No other key changes.
   claim if succeeds and @is_ordered() and found is some(entry) {
     @value_in(@version, key) is some(value) and @changed_only(old self, key, (entry.0, value))

@@ -173,6 +173,11 @@ pub fn VersionedMap.apply(edit self, take batch: List<Change<K, V>>) -> ignorabl
   claim if @is_ordered() { succeeds == fits }
   claim if succeeds { result == @version == old @version + 1 } else { identical(self, old self) }
 
+  // Whatever the comparison, a key that's equal to every key can't harm a map of two or more.
+  claim if old @size >= 2 and any change in old batch { (old self).names_every_key(change) } {
+    fails
+  }
+
   // The new version has all of the batch's changes, and no others.
   claim if succeeds and @is_ordered() {
     every key: K {

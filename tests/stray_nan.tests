@@ -1,6 +1,7 @@
 // The usual hand-written comparison of floats calls a NaN equal to every key.
 
-import mvmap { Snapshot, UnorderedKey, VersionedMap, natural_order }
+import mvmap { Change, Snapshot, UnorderedKey, VersionedMap, natural_order }
+import random
 
 type Readings = VersionedMap<F64, Text>
 
@@ -71,4 +72,56 @@ test "the natural order accepts deleting a NaN, and refuses putting one" (seed: 
   expect map.apply([:delete(nan)]) == 2
   expect map.apply([:put(nan, "x")]) fails UnorderedKey {}
   expect scanned_now(map) == "1=a 2=b 3=c"
+}
+
+// All that a caller can see of a map.
+fn observed(take map: Readings, snapshots: [Snapshot]) -> Text {
+  scans = snapshots.map(snapshot => scanned(map, snapshot))
+  waiting = map.prune(0)
+  "{map.version} {map.size} {map.stored_count()} {waiting} {scans} {scanned_now(map)}"
+}
+
+// Whether the present has a key that's less or greater than this one.
+fn has_other_key(take map: Readings, key: F64) -> Bool {
+  snapshot = map.snapshot()
+  var cursor = map.scan(snapshot)
+  while cursor.next(map) is some(entry) {
+    if entry.key < key or entry.key > key { return true }
+  }
+
+  false
+}
+
+// These maps are often small enough to let a NaN in, and a snapshot may then keep it at either end.
+test "whatever came before, a NaN changes nothing among two keys, and numbers are accepted" (
+  seed: Int,
+  is_reversed: Bool,
+) {
+  var map = if is_reversed { Readings(by_hand_reversed, seed) } else { Readings(by_hand, seed) }
+  var rng = random.stream(seed, 1), snapshots = List<Snapshot>()
+  key_count = 2 + rng.below(5)
+  for step in 0..100 {
+    keys = List.filled_by(1 + rng.below(3), _ => {
+      if rng.chance(0.15) { nan } else { F64(rng.below(key_count)) }
+    })
+
+    batch: List<Change<F64, Text>> = keys.map(key => {
+      if rng.chance(0.6) { :put(key, "{step}") } else { :delete(key) }
+    })
+
+    if map.size >= 2 and keys.any(key => key.is_nan()) {
+      before = observed(map, snapshots)
+      expect map.apply(batch) fails UnorderedKey {}
+      expect map.edit_value(nan, value => value.add("!")) is none
+      expect observed(map, snapshots) == before
+    } else if map.size < 2 or keys.all(key => has_other_key(map, key)) {
+      version = map.version
+      expect map.apply(batch) == version + 1
+    }
+
+    if rng.chance(0.3) { snapshots.push(map.snapshot()) }
+    if snapshots.size > rng.below(8) {
+      map.release(snapshots.swap_remove(rng.below(snapshots.size)))
+    }
+  }
 }
