@@ -15,6 +15,8 @@ pub type SkipList<T: Owned> {
   // The height of the tallest node that has been linked, which is where a search starts.
   height: Height,
   pub readonly size: Size,
+  // The last node, which is the head if there are no items.
+  tail: NodeId = head,
   // The head, and then the nodes that have items, in order. The claims tie the links to this.
   order: ProofOnly<List<NodeId>>,
   // When each item last changed. The claims tie the stamps to this.
@@ -23,6 +25,7 @@ pub type SkipList<T: Owned> {
   claim @size == @nodes.used_count()
   claim @order.size == @size + 1 and @order[0] == head and is_distinct(@order)
   claim every id: NodeId { (@rank(id) >= 0) == (id == head or @has(id)) }
+  claim @tail == @order[@size]
   // Every level is a ring that goes from the head through all the nodes that reach it, in order.
   claim every id: NodeId {
     every level in 0..max_height {
@@ -71,12 +74,47 @@ pub fn SkipList.edit_item(edit self, id: NodeId, change: fn(edit T)) {
   change(edit @item(id))
 }
 
+pub fn SkipList.first(self) -> NodeId? {
+  claim @is_first_after(0, result)
+
+  @after(head)
+}
+
+pub fn SkipList.last(self) -> NodeId? {
+  claim if result is some(id) { @has(id) }
+  claim every other: NodeId {
+    if @has(other) { result is some(id) and @rank(other) <= @rank(id) }
+  }
+
+  if @tail == head { none } else { @tail }
+}
+
 // Returns the node that follows this one, or none if it's the last.
 pub fn SkipList.after(self, id: NodeId) -> NodeId? {
   claim if @rank(id) >= 0 { @is_first_after(@rank(id), result) }
 
   next = @nodes.lowest_link(id)
   if next == head { none } else { next }
+}
+
+// Whether every item passes a test.
+pub fn SkipList.all(self, passes: fn(T) -> Bool) -> Bool {
+  claim never panics
+  claim result == every id: NodeId {
+    if @stored(id) is some(item) { passes(item) }
+  }
+
+  var at = head
+  loop {
+    invariant @rank(at) >= 0 and every id: NodeId {
+      if @rank(id) <= @rank(at) and @stored(id) is some(item) { passes(item) }
+    }
+
+    decreases @size - @rank(at)
+
+    at = @after(at) else return true
+    if not passes(@item(at)) { return false }
+  }
 }
 
 // Like `after`, but it may pass over items that haven't changed after the time `since`. A walk of
@@ -283,6 +321,7 @@ internal fn SkipList.insert(edit self, gap: Gap, take item: T, now: Int) -> Node
     }
   }
 
+  if gap.before[0] == @tail { @tail = id }
   id
 }
 
@@ -302,6 +341,7 @@ internal fn SkipList.remove(edit self, id: NodeId) {
   for level in reverse 0..Int(@nodes.height(id)) {
     invariant @nodes.has_same_nodes(was.nodes)
     invariant was.is_on(previous, max(level - 1, 0)) and was.rank(previous) < was.rank(id)
+    invariant level > 0 or was.follows(previous, id, 0)
     invariant is_spliced_out(@nodes, was, id, level)
     invariant are_stamps_merged(@nodes, was, id, level)
 
@@ -340,6 +380,7 @@ internal fn SkipList.remove(edit self, id: NodeId) {
   } by {
     prove was.follows(other, was.nodes.next(other, level), level)
     if was.nodes.next(other, level) == id {
+      prove @nodes.next(other, level) == was.nodes.next(id, level)
       prove was.follows(id, @nodes.next(other, level), level)
     } else {
       prove @nodes.next(other, level) == was.nodes.next(other, level)
@@ -373,6 +414,10 @@ internal fn SkipList.remove(edit self, id: NodeId) {
       }
     }
   }
+
+  // The lowest level came last, so this is the node's nearest neighbor.
+  prove previous == was.order[was.rank(id) - 1]
+  if id == @tail { @tail = previous }
 }
 
 // The claims above are written in terms of these definitions, which are never compiled.

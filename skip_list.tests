@@ -21,6 +21,7 @@ fn expect_items(list: SkipList<Int>, items: [Int]) {
   ids = nodes_on(list, 0)
   expect ids.map(id => list.item(id)) == items and list.size == items.size
   expect nodes.used_count(list.nodes) == ids.size
+  expect list.first() == ids.first() and list.last() == ids.last()
   for level in 0..max_height {
     linked = nodes_on(list, level)
     expect linked == ids.filter(id => list.nodes.height(id) > level)
@@ -39,6 +40,7 @@ test "it agrees with a sorted list" (seed: Int, numbers: List<Int>, wanted: Int)
 
   found = list.after_gap(list.find_gap(item => item < wanted))
   expect found.map(id => list.item(id)) == numbers.filter(number => number >= wanted).min()
+  expect list.all(item => item != wanted) == not numbers.has(wanted)
 }
 
 test "a list that's tall enough to need upper links is linked on every level" {
