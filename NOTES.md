@@ -17,11 +17,14 @@ None.
 11. After an edit, the key has just what my function made of its value, and every other key is as it was.
 12. My function is called exactly once if the edit makes a version, and otherwise never. An edit that's refused changes nothing.
 13. A run of edits takes time for finding the key and for my function, however large the value is. Rule 1 comes first, so an edit of a value that a snapshot sees has to copy it, once.
+14. While my map has two or more keys, a batch or an edit that names a key which is equal to every key changes nothing.
+15. Under a total order, the check for such a key refuses nothing, and takes constant time, however many old versions are kept.
 
 ## Other rules that a user would notice
 - An empty batch makes a version too, and deleting a key that isn't there is no error.
 - When a put's key compares equal to a stored one but is spelled differently, the new version has the put's spelling.
 - Under `natural_order`, looking up or deleting a NaN finds nothing, and as the bound of a scan or a listing it comes before every number. Only putting one is refused.
+- In a map of two or more keys, a key counts as equal to every key if it's equal to all that are stored, including old ones, or to the first and the last of them though those differ. So if a NaN got in earlier and the map stores just that and one number, neither can be written until another key is put, since no comparison can tell which is the NaN.
 - A scan or a listing whose low bound comes after its high bound yields nothing. The bounds follow the map's comparison.
 - A cursor that has reached its end keeps returning none, until its snapshot, or either of a listing's two, is released. Then it's refused like any other.
 - A listing is refused even if it has nothing to list. If both of its snapshots are at fault, it gives the first one's refusal.

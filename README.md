@@ -43,6 +43,9 @@ demo/main.stet is a longer example.
 - **Keys and values** can be of any types that own their data. Reads borrow them from the map. Only `edit_value` ever copies them, so it alone needs types that can be copied.
 - **The comparison** is a named function that returns a negative number, 0 or a positive number. It has to be a total order. `natural_order` uses the type's own `<`.
 - **A key has to compare equal to itself,** which under `natural_order` rules out one that is or holds a NaN. A batch that puts such a key fails with `UnorderedKey`, and changes nothing.
+- **A key can't be equal to every key,** as a NaN is under `if a < b { -1 } else if a > b { 1 } else { 0 }`. If the present version has two or more keys before the call, a batch that puts or deletes such a key fails with `UnorderedKey` and changes nothing, and an edit of it finds nothing. `Full` is reported first.
+- **That check has limits.** It catches nothing in a map of fewer than two keys, where a NaN can still destroy a value, or get in and spoil later calls. Don't count on it for any other flaw in a comparison, such as a subtraction that wraps. Reads aren't checked, so looking up such a NaN may give another key's value.
+- **So build a comparison of floats from `natural_order`,** which refuses to put a NaN even in an empty map. For example, `natural_order(b, a)` gives descending order.
 - **Give each map its own seed.** It sets the skip list's heights, and it's how a map refuses another's snapshots and cursors, with `:other_map`. Maps with the same seed, such as a map and its copy, can't tell, and mixing theirs up may give wrong answers or panic.
 - **Release each snapshot,** since dropping one doesn't. Snapshots and cursors are plain values. A copy of a cursor goes on by itself, and a copy of a snapshot is the same snapshot.
 - **A map holds up to 2^32 - 1 values,** including old ones. A batch with more puts than there's room left fails with `Full`, and changes nothing. So does an edit that has no room for its copy.
@@ -137,6 +140,8 @@ So listing 10 changes among a million keys takes about 30 µs, and looks at fewe
 
 Editing an Int among those keys takes 10% to 20% longer than getting it. Appending to a list in a map of one key takes about 50 ns, whether the list grows to 100,000 items or to a million.
 
+Checking for a key that's equal to every key adds one comparison to each change or edit, or two for the first key, however many versions are kept. With short Text keys, that's up to 30 ns. Only under a comparison that isn't a total order, as when a NaN has got in, can it take a pass over the stored values.
+
 Each value takes about 80 bytes, of which the stamps are 16. Measured against the package without them, they add up to 13% to the time of writes and pruning at that size, and about 25% to writes in a map of 100 keys. They add nothing to lookups and scans.
 
 ## What's proved
@@ -146,7 +151,8 @@ A rule with a star is proved only if the comparison is a total order. `natural_o
 - **A listing yields exactly the keys in its range that changed between its two snapshots.**\* It gives each once and in order, with its two values and the right spelling. Replaying it on a copy of the first snapshot gives exactly the second, within the range. Like a cursor, it stays right whatever else is done while its snapshots are pinned.
 - **A key changes only when a batch names it or you edit it.**\* It then counts as changed since every earlier snapshot, even if its value is equal, unless neither that snapshot nor the new version has it.
 - **A batch is seen whole or not at all.**\* In the new version, each key has what the batch's last change to it says, and every other key is as it was. No earlier snapshot sees any of it.
-- **A batch either adds exactly one to the version, or is refused and changes nothing.** It's refused just when it has more puts than there's room for, or puts a key that doesn't compare equal to itself.
+- **A batch either adds exactly one to the version, or is refused and changes nothing.** It's refused just when it has more puts than there's room for, or puts a key that doesn't compare equal to itself, or names a key that matches too much in a map of two or more. That's one which is equal to every stored key, or to the first and the last though those differ. Under a total order, only lack of room refuses it.
+- **While the map has two or more keys, a key that's equal to every key changes nothing.** A batch that names it is refused, and an edit of it returns none.
 - **After an edit, the key has just what your function made of its value.**\* The key keeps its stored spelling, and every other key is as it was. No earlier snapshot sees the edit.
 - **An edit either calls your function once and adds exactly one to the version, or doesn't call it and changes nothing.**
 - **An edit returns none just when the key isn't there.**\* It's refused just when the map is full and a snapshot sees the key's value.
@@ -175,7 +181,7 @@ These panic:
 - Needing more than 2^32 links above the skip list's third level. That depends on the random heights, and a full map is expected to need about 2% of that.
 
 ## What's only tested
-- **That finding a key takes logarithmic time, however many versions are kept.** A test counts the comparisons and the links that `get`, `get_at`, a put, an edit, a delete and a cursor's first step in the newest snapshot take, with up to 1,024 versions of a key. On average they have to stay within 2 log2 n comparisons, for n stored values.
+- **That finding a key takes logarithmic time, however many versions are kept.** A test counts the comparisons and the links that `get`, `get_at`, a put, an edit, a delete and a cursor's first step in the newest snapshot take, with up to 1,024 versions of a key. On average they have to stay within 2 log2 n comparisons, for n stored values. Another checks that a write at either end doesn't pay for the old values there.
 - That a scan doesn't pay for entries beyond its range, and that the map works with a million keys (test/large.stet).
 - **That a listing doesn't pay for keys that nobody has written.** A test makes 1,000 listings of 10 changes among a million keys, and a sample of them have to read no more than 2,000 links and stamps each. Others check that it doesn't pay for older history, pruning, deletes of absent keys or writes beyond its range.
 - **That a run of edits doesn't pay for the value's size.** test/large.stet times a million appends to one list, with and without an earlier snapshot. They may take at most four times as long as ten runs of 100,000.

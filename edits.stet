@@ -47,6 +47,7 @@ fn VersionedMap.start_edit<K: Owned + Copy, V: Owned + Copy>(edit self, key: K) 
   claim never panics except [out_of_versions, nodes.out_of_upper_links]
   claim before out_of_versions() { old @version == (1 << 63) - 2 }
   claim terminates
+  claim if old @size >= 2 and (old self).equals_every_key(key) { succeeds and result is none }
   claim if @is_ordered() { fails == (is_full and (old self).is_value_pinned(key)) }
   claim if succeeds and @is_ordered() { (result is none) == (found is none) }
   claim if succeeds and result is some(id) {
@@ -63,6 +64,7 @@ fn VersionedMap.start_edit<K: Owned + Copy, V: Owned + Copy>(edit self, key: K) 
 
   claim @keeps_pinned_versions(old self)
 
+  if @is_wildcard(key) { return none }
   gap = @find_gap(@version, key)
   id = try @revision_after(gap, @version, key)
   if @stored_count() == @capacity and @pins.is_pinned(@revisions.item(id).lifetime) { fail Full {} }

@@ -13,6 +13,18 @@ proof fn keys_are_unique<K: Owned, V: Owned>(map: VersionedMap<K, V>, version: I
   }
 }
 
+proof fn no_key_equals_two_keys<K: Owned, V: Owned>(map: VersionedMap<K, V>, key: K) {
+  require map.is_ordered()
+  claim if map.size >= 2 { not map.equals_every_key(key) }
+
+  if map.size >= 2 {
+    ids = map.present.keys()
+    prove ids[0] != ids[1] and map.sees(map.version, ids[0]) and map.sees(map.version, ids[1])
+    keys_are_unique(map, map.version)
+    prove not (map.gives(map.version, key, ids[0]) and map.gives(map.version, key, ids[1]))
+  }
+}
+
 // Two versions that see the same revisions have the same entries.
 proof fn same_revisions_give_same_entries<K: Owned, V: Owned>(
   map: VersionedMap<K, V>,

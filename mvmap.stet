@@ -6,7 +6,7 @@
 
 pub module
 
-part changes, cursor, definitions, edits, lemmas, writes
+part changes, cursor, definitions, edits, lemmas, unordered, writes
 
 import ./key_order { KeyOrder }
 import ./nodes { NodeId }
@@ -26,13 +26,14 @@ Full is Shown {
   fn text(self) -> Text { "the map has no room for this batch" }
 }
 
-// The comparison says that a put's key isn't equal to itself, as natural_order does of a NaN. Such
-// a key has no place in the order, and storing it would hide other keys from searches.
+// A batch has a key with no place in the order, as comparisons say of a NaN in one of two ways. If
+// it isn't equal to itself, putting it would hide other keys from searches. If it's equal to every
+// key, putting or deleting it would destroy another key's value.
 pub data UnorderedKey {}
 
 UnorderedKey is Shown {
   fn text(self) -> Text {
-    "this batch puts a key that isn't equal to itself, such as a NaN"
+    "this batch has a key with no place in the order, such as a NaN"
   }
 }
 
@@ -155,15 +156,13 @@ pub fn VersionedMap.stored_count(self) -> Size {
 }
 
 // Makes a batch's changes, in order, as one new version, and returns that version. A batch that
-// might not fit, or that puts a key such as a NaN, is refused before anything is changed. Each
-// batch also does a little pruning.
+// might not fit, or that has a key with no place in the order, is refused before anything is
+// changed. Each batch also does a little pruning.
 pub fn VersionedMap.apply(edit self, take batch: List<Change<K, V>>) -> ignorable Version
     fails Full | UnorderedKey {
   spec put_count = (old batch).count(change => change is :put(_, _))
   spec fits = (old self).stored_count() + put_count <= old @capacity
-  spec has_unordered_key = any change in old batch {
-    change is :put(key, _) and (old self).compare(key, key) != 0
-  }
+  spec has_unordered_key = any change in old batch { (old self).has_no_place(change) }
 
   claim never panics except [out_of_versions, nodes.out_of_upper_links]
   claim before out_of_versions() { old @version == (1 << 63) - 2 }
@@ -196,10 +195,7 @@ pub fn VersionedMap.apply(edit self, take batch: List<Change<K, V>>) -> ignorabl
   claim @keeps_pinned_versions(old self)
 
   if batch.count(change => change is :put(_, _)) > @capacity - @stored_count() { fail Full {} }
-  if batch.any(change => change is :put(key, _) and @order.compare(key, key) != 0) {
-    fail UnorderedKey {}
-  }
-
+  if batch.any(change => @is_unordered(change)) { fail UnorderedKey {} }
   if @version + 1 == open_end { out_of_versions() }
 
   // This comes first, so that the batch can reuse the nodes.

@@ -337,6 +337,20 @@ test "a refused edit prunes nothing" {
   expect map.edit_value("ant", value => value += 1) == 3
 }
 
+fn by_hand(a: F64, b: F64) -> Int {
+  if a < b { -1 } else if a > b { 1 } else { 0 }
+}
+
+test "a full map reports lack of room before a NaN, but an edit of one needs no room" {
+  nan = 0.0 / 0.0
+  var map = VersionedMap { ..VersionedMap<F64, Int>.new(by_hand, seed: 1), capacity: 2 }
+  map.apply([:put(1.0, 1), :put(2.0, 2)])
+  _ = map.snapshot()
+  expect map.apply([:put(nan, 3)]) fails Full {}
+  expect map.apply([:delete(nan)]) fails UnorderedKey {}
+  expect map.edit_value(nan, value => value += 1) is none
+}
+
 test "the last version is read like any other" {
   var map = VersionedMap { ..new_map(), version: Int.max_value() - 3 }
   map.apply([:put("ant", 1), :put("bee", 2)])
@@ -349,7 +363,7 @@ test "the last version is read like any other" {
 
 test "each failure says what went wrong" {
   expect "{Full {}}" == "the map has no room for this batch"
-  expect "{UnorderedKey {}}" == "this batch puts a key that isn't equal to itself, such as a NaN"
+  expect "{UnorderedKey {}}" == "this batch has a key with no place in the order, such as a NaN"
   expect "{Refusal.released}" == "the snapshot has been released"
   expect "{Refusal.other_map}" == "the snapshot belongs to another map"
 }
@@ -415,6 +429,27 @@ test "finding a key takes a logarithmic number of comparisons, however many vers
 
   expect map.stored_count() == 1 << bits
   search_all(edit map, each(Search.all), snapshots, limit: (1 << bits) * 2 * bits)
+}
+
+fn put_edit_and_delete(edit map: VersionedMap<Int, Int>, key: Int, limit: Int) {
+  tested claim KeyOrder.compare.calls.size <= limit
+  tested claim nodes.Nodes.link.calls.size + nodes.Nodes.lowest_link.calls.size <= 2 * limit
+
+  map.apply([:put(key, 0)])
+  expect map.edit_value(key, value => value += 1) is not none
+  map.apply([:delete(key)])
+}
+
+test "a write at either end doesn't pay for the old values that are kept there" {
+  var map = even_keys(1000, seed: each(0..2))
+  for n in 0..500 {
+    _ = map.snapshot()
+    map.apply([:put(0, n), :put(1998, n)])
+  }
+
+  map.apply(List.filled_by(998, n => :delete(2 * if n < 500 { n } else { n + 2 })))
+  expect map.size == 2 and map.stored_count() == 1998
+  put_edit_and_delete(edit map, each(0, 1000, 1002, 1998), limit: 120)
 }
 
 // Counts a listing's changes, and checks how many links and stamps it reads. It only gets to a

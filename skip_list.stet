@@ -106,7 +106,8 @@ pub fn SkipList.all(self, passes: fn(T) -> Bool) -> Bool {
 
   var at = head
   loop {
-    invariant @rank(at) >= 0 and every id: NodeId {
+    invariant at == head or @has(at)
+    invariant every id: NodeId {
       if @rank(id) <= @rank(at) and @stored(id) is some(item) { passes(item) }
     }
 
@@ -241,6 +242,7 @@ internal fn SkipList.insert(edit self, gap: Gap, take item: T, now: Int) -> Node
   spec place = @place(gap)
   id = @nodes.add(item)
   @size += 1
+  if gap.before[0] == @tail { @tail = id }
 
   height = @nodes.height(id)
   @height = max(@height, height)
@@ -289,6 +291,7 @@ internal fn SkipList.insert(edit self, gap: Gap, take item: T, now: Int) -> Node
   } by {
     prove was.follows(other, was.nodes.next(other, level), level)
     next = was.nodes.next(other, level)
+    prove @nodes.next(other, level) == next and was.is_on(next, level) and @is_on(next, level)
 
     // A link on one of its levels that starts before the gap also ends before it.
     prove if level < height and was.rank(other) <= place {
@@ -308,6 +311,9 @@ internal fn SkipList.insert(edit self, gap: Gap, take item: T, now: Int) -> Node
     if level < @height and @is_on(other, level) {
       if other == id or other == gap.before[level] {
         prove @nodes.stamp_of(other, level) == now
+        prove every third: NodeId {
+          if @rank(third) > 0 { @changed_at(third) <= now }
+        }
       } else {
         prove was.is_on(other, level) and was.is_last_up_to(place, gap.before[level], level)
         prove level < was.height
@@ -315,13 +321,14 @@ internal fn SkipList.insert(edit self, gap: Gap, take item: T, now: Int) -> Node
         prove @nodes.stamp_of(other, level) == was.nodes.stamp_of(other, level)
         prove not @passes_over(other, level, id)
         prove every third: NodeId {
-          if @passes_over(other, level, third) { was.passes_over(other, level, third) }
+          if @passes_over(other, level, third) {
+            was.passes_over(other, level, third) and @changed_at(third) == was.changed_at(third)
+          }
         }
       }
     }
   }
 
-  if gap.before[0] == @tail { @tail = id }
   id
 }
 

@@ -60,6 +60,7 @@ fn VersionedMap.insert(edit self, gap: Gap, take key: K, take value: V) -> NodeI
     @is_gap_for(gap, @version, key) and @entry_in(@version, key) is none
   }
 
+  claim @revisions.size == old @revisions.size + 1
   claim @keeps_pinned_versions(old self)
   claim @revisions.stored(result) is some(revision)
     and identical(revision.key, old key)
@@ -84,6 +85,7 @@ fn VersionedMap.overwrite(edit self, gap: Gap, id: NodeId, take key: K, take val
   proved require @is_present_unpinned()
     and @is_only_in_present(id)
     and @order.of(@key_at(id), key) == 0
+  claim @revisions.size == old @revisions.size
   claim @keeps_pinned_versions(old self)
   claim if @is_ordered() { @changed_only(old self, old key, (old key, old value)) } by {
     keys_are_unique(self, @version)

@@ -74,6 +74,23 @@ test "the natural order accepts deleting a NaN, and refuses putting one" (seed: 
   expect scanned_now(map) == "1=a 2=b 3=c"
 }
 
+fn descending(a: F64, b: F64) -> Int { natural_order(b, a) }
+
+test "a comparison that's built from the natural order refuses a NaN even in an empty map" {
+  var map = Readings.new(descending, seed: 1)
+  expect map.apply([:put(nan, "x")]) fails UnorderedKey {}
+}
+
+test "an old NaN that a snapshot keeps lets no other in, and keeps no number out" (seed: Int) {
+  var map = Readings.new(by_hand, seed)
+  map.apply([:put(nan, "x")])
+  _ = map.snapshot()
+  map.apply([:delete(nan), :put(1.0, "a"), :put(2.0, "b")])
+  expect map.apply([:put(nan, "y")]) fails UnorderedKey {}
+  expect map.apply([:put(1.0, "p"), :put(2.0, "q")]) == 3
+  expect scanned_now(map) == "1=p 2=q"
+}
+
 // All that a caller can see of a map.
 fn observed(take map: Readings, snapshots: [Snapshot]) -> Text {
   scans = snapshots.map(snapshot => scanned(map, snapshot))
