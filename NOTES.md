@@ -16,7 +16,7 @@ None.
 10. A listing pays expected logarithmic time to start, and for each value that was put, edited, overwritten or deleted since its older snapshot. It doesn't pay for the keys that nobody has written since then.
 11. After an edit, the key has just what my function made of its value, and every other key is as it was.
 12. My function is called exactly once if the edit makes a version, and otherwise never. An edit that's refused changes nothing.
-13. A run of edits takes time for finding the key and for my function, however large the value is. Rule 1 comes first, so an edit of a value that a snapshot sees has to copy it, once.
+13. A run of edits takes time for finding the key, for my function and for freeing the old values that it prunes, however large the edited value is. Rule 1 comes first, so an edit of a value that a snapshot sees has to copy it, once.
 14. While my map has two or more keys, a batch or an edit that names a key which is equal to every key changes nothing.
 15. Under a total order, the check for such a key refuses nothing, and takes constant time, however many old versions are kept.
 

@@ -70,8 +70,10 @@ fn main() {
 
 - **Your function** may use your local variables. It returns nothing, and can't fail. It's called once if the edit makes a version, and not at all if the key isn't there or the edit is refused.
 - **An edit makes one version,** even if your function changes nothing, and can't be part of a batch. The key keeps its stored spelling.
-- **It costs one search for the key, plus your function,** however large the value is.
+- **It costs one search for the key, your function, and pruning up to two old values,** however large the edited value is.
 - **But if a snapshot sees the value, the edit first copies it and its key,** since the snapshot has to keep the old one. Later edits change that copy in place, until you take another snapshot. So if you hold a new snapshot across every edit, you pay for a copy each time.
+- **That pruning can be a long pause.** The old values are those that released snapshots held, of any key, and freeing one takes time for all that it owns. So an edit of an empty list can take 200 ms to free another key's old list of five million Texts.
+- **To take that pause when you choose, call `prune()` after you release a snapshot,** and before your next write. Edits then have nothing to free until you release another.
 
 ## Listing changes
 An incremental flush keeps the snapshot that it last wrote out, and writes just what has changed since.
@@ -115,7 +117,7 @@ fn main() {
 ## Pruning
 A value that's overwritten or deleted is freed at once if no snapshot sees it. Otherwise the newest snapshot that sees it holds it, as it does a value that an edit has copied. When that's released, the value waits for pruning, which frees it or hands it to an older snapshot that still sees it. So one long-lived snapshot keeps only its own version, and adds no work to pruning until it's released.
 
-Each batch prunes up to two waiting values for each of its changes, and each edit prunes up to two, so you needn't call `prune` while writes keep coming. Call it to free them sooner, with a limit if the pause matters. The map reuses freed nodes, but doesn't shrink its list of them.
+Each batch prunes up to two waiting values for each of its changes, and each edit prunes up to two, so you needn't call `prune` while writes keep coming. Call it to free them sooner, with a limit if the pause matters. These numbers count values and not their sizes, and whichever call frees a large value, be it a batch, an edit or `prune`, pays for all of it. The map reuses freed nodes, but doesn't shrink its list of them.
 
 `release` takes time in proportion to the values that the snapshot held, which is a few milliseconds for a million. **To release many snapshots, go from oldest to newest, or prune once at the end.** If you go from newest to oldest and call `prune()` after each, an old value is looked at once for every snapshot that sees it.
 

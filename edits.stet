@@ -5,7 +5,8 @@ part of mvmap
 
 // Calls `change` once on a key's present value, as one new version, and returns that version. If
 // the key isn't there, it returns none, and if there's no room for a copy that it needs, it fails.
-// Either way `change` isn't called, and nothing changes. Otherwise it also does a little pruning.
+// Either way `change` isn't called, and nothing changes. Otherwise it also prunes up to two old
+// values of any keys, which takes as long as freeing them does.
 pub fn VersionedMap.edit_value<K: Owned + Copy, V: Owned + Copy>(
   edit self,
   key: K,
