@@ -329,6 +329,17 @@ test "a full map refuses an edit only if a snapshot sees the value, and then cha
   expect map.get("ant") == 11 and map.get("bee") == 12 and map.stored_count() == 2
 }
 
+test "a full map says the same of an edit and of a batch" {
+  var map = small_map(2), said = List<Text>()
+  map.apply([:put("a", 1)])
+  _ = map.snapshot()
+  map.apply([:put("b", 2)])
+
+  _ = map.edit_value("a", value => value += 1) catch e { said.push("{e}") }
+  _ = map.apply([:put("c", 3)]) catch e { said.push("{e}") }
+  expect said == ["the map has no room for this write", "the map has no room for this write"]
+}
+
 test "an edit's copy can take the last room" {
   var map = small_map(2)
   map.apply([:put("ant", 1)])
