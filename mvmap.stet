@@ -23,7 +23,7 @@ pub type Change<K: Owned, V: Owned> = put(K, V) | delete(K)
 pub data Full {}
 
 Full is Shown {
-  fn text(self) -> Text { "the map has no room for this batch" }
+  fn text(self) -> Text { "the map has no room for this write" }
 }
 
 // A batch has a key with no place in the order, as comparisons say of a NaN in one of two ways. If
