@@ -247,6 +247,27 @@ fn many_appends(title: Str, is_pinned: Bool) {
   if long > short * 4 { fail TooSlow { part: "append" } }
 }
 
+fn by_hand(a: F64, b: F64) -> Int {
+  if a < b { -1 } else if a > b { 1 } else { 0 }
+}
+
+// This would take many minutes if each NaN were compared with every key.
+fn many_nans() {
+  Console.print("NaNs among {key_count.with_commas()} keys, under a hand-written comparison")
+  nan = 0.0 / 0.0
+  var map = VersionedMap<F64, Int>.new(by_hand, seed: 6)
+  map.apply(List.filled_by(key_count, n => :put(F64(n), n)))
+  timed("  turn down a put, a delete and an edit", key_count / 10, () => {
+    for _ in 0..key_count / 10 {
+      _ = map.apply([:put(nan, -1)]) catch mvmap.UnorderedKey(_) {}
+      _ = map.apply([:delete(nan)]) catch mvmap.UnorderedKey(_) {}
+      _ = map.edit_value(nan, value => value = -1)
+    }
+
+    map.version == 1 and map.size == key_count and map.get(0.0) == 0
+  })
+}
+
 fn main() {
   many_keys("ascending", n => n)
   many_keys("scattered", scattered)
@@ -256,4 +277,5 @@ fn main() {
   many_batches()
   many_appends("with no snapshot", is_pinned: false)
   many_appends("after a snapshot", is_pinned: true)
+  many_nans()
 }
