@@ -20,8 +20,9 @@ proof fn no_key_equals_two_keys<K: Owned, V: Owned>(map: VersionedMap<K, V>, key
   if map.size >= 2 {
     ids = map.present.keys()
     prove ids[0] != ids[1] and map.sees(map.version, ids[0]) and map.sees(map.version, ids[1])
+
+    // If the key were equal to both, the present would see two revisions of it.
     keys_are_unique(map, map.version)
-    prove not (map.gives(map.version, key, ids[0]) and map.gives(map.version, key, ids[1]))
   }
 }
 

@@ -319,7 +319,6 @@ internal fn SkipList.insert(edit self, gap: Gap, take item: T, now: Int) -> Node
         prove level < was.height
         prove was.follows(other, was.nodes.next(other, level), level)
         prove @nodes.stamp_of(other, level) == was.nodes.stamp_of(other, level)
-        prove not @passes_over(other, level, id)
         prove every third: NodeId {
           if @passes_over(other, level, third) {
             was.passes_over(other, level, third) and @changed_at(third) == was.changed_at(third)
@@ -400,14 +399,11 @@ internal fn SkipList.remove(edit self, id: NodeId) {
   } by {
     if level < @height and @is_on(other, level) {
       prove was.is_on(other, level) and was.is_stamp_late_enough(other, level)
-      prove was.follows(other, was.nodes.next(other, level), level)
       if was.nodes.next(other, level) == id {
         prove was.is_stamp_late_enough(id, level)
 
         // It now ends where the node's own link did.
         prove @nodes.next(other, level) == was.nodes.next(id, level)
-        prove @nodes.stamp_of(other, level)
-          == max(was.nodes.stamp_of(other, level), was.nodes.stamp_of(id, level))
 
         // So the later of the two stamps will do.
         prove every third: NodeId {
@@ -415,9 +411,6 @@ internal fn SkipList.remove(edit self, id: NodeId) {
             was.passes_over(other, level, third) or was.passes_over(id, level, third)
           }
         }
-      } else {
-        prove @nodes.next(other, level) == was.nodes.next(other, level)
-        prove @nodes.stamp_of(other, level) == was.nodes.stamp_of(other, level)
       }
     }
   }
