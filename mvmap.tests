@@ -1,11 +1,4 @@
-fn new_map() -> VersionedMap<Text, Int> { VersionedMap<Text, Int>.new(natural_order, seed: 1) }
-
-// Runs a cursor to its end, and lists what it yields.
-fn rest(take cursor: Cursor<Text>, map: VersionedMap<Text, Int>) -> Text {
-  var going = take cursor, entries = List<Text>()
-  while going.next(map) is some(entry) { entries.push("{entry.key}={entry.value}") }
-  entries.join(" ")
-}
+import ./tests/helpers { Ticket, by_hand, by_number, ignoring_case, new_map, scanned }
 
 test "each batch makes one version, even if it changes nothing" {
   var map = new_map()
@@ -24,19 +17,13 @@ test "the last change to a key in a batch wins" {
   expect map.get("ant") == 4 and map.size == 1
 }
 
-fn ignoring_case(a: Text, b: Text) -> Int { natural_order(a.lower_ascii(), b.lower_ascii()) }
-
 test "the comparison decides which keys are the same" {
   var map = VersionedMap<Text, Int>.new(ignoring_case, seed: 1)
   map.apply([:put("Ant", 1), :put("ANT", 2)])
   expect map.get("ant") == 2 and map.size == 1
   snapshot = map.snapshot()
-  expect rest(map.scan(snapshot), map) == "ANT=2"
+  expect scanned(map.scan(snapshot), map) == "ANT=2"
 }
-
-unique type Ticket { number: Int }
-
-fn by_number(a: Ticket, b: Ticket) -> Int { natural_order(a.number, b.number) }
 
 test "keys and values needn't be copyable or comparable" {
   var map = VersionedMap<Ticket, Ticket>.new(by_number, seed: 1)
@@ -100,12 +87,12 @@ test "a scan keeps to its bounds" {
   var map = new_map()
   map.apply([:put("d", 3), :put("b", 1), :put("c", 2)])
   snapshot = map.snapshot()
-  expect rest(map.scan(snapshot), map) == "b=1 c=2 d=3"
-  expect rest(map.scan(snapshot, :inclusive("b"), :exclusive("d")), map) == "b=1 c=2"
-  expect rest(map.scan(snapshot, :exclusive("b"), :inclusive("d")), map) == "c=2 d=3"
-  expect rest(map.scan(snapshot, high: :inclusive("a")), map) == ""
-  expect rest(map.scan(snapshot, :inclusive("c"), :inclusive("c")), map) == "c=2"
-  expect rest(map.scan(snapshot, :inclusive("d"), :inclusive("b")), map) == ""
+  expect scanned(map.scan(snapshot), map) == "b=1 c=2 d=3"
+  expect scanned(map.scan(snapshot, :inclusive("b"), :exclusive("d")), map) == "b=1 c=2"
+  expect scanned(map.scan(snapshot, :exclusive("b"), :inclusive("d")), map) == "c=2 d=3"
+  expect scanned(map.scan(snapshot, high: :inclusive("a")), map) == ""
+  expect scanned(map.scan(snapshot, :inclusive("c"), :inclusive("c")), map) == "c=2"
+  expect scanned(map.scan(snapshot, :inclusive("d"), :inclusive("b")), map) == ""
 }
 
 test "a cursor doesn't see what's written behind it, under it or ahead of it" {
@@ -117,7 +104,7 @@ test "a cursor doesn't see what's written behind it, under it or ahead of it" {
 
   map.apply([:put("a", 9), :delete("b"), :put("c", 9), :put("d", 9), :delete("f"), :put("g", 9)])
   map.apply([:put("b", 9)])
-  expect rest(cursor, map) == "d=2 f=3"
+  expect scanned(cursor, map) == "d=2 f=3"
 
   // That ran a copy of the cursor, so this one hasn't moved.
   expect cursor.next(map)?.key == "d"
@@ -181,7 +168,7 @@ test "a cursor goes on after its neighbors have been pruned and their nodes reus
   map.apply([:delete("b")])
   map.prune()
   map.apply([:put("x", 9), :put("y", 9), :put("z", 9)])
-  expect rest(cursor, map) == "d=4"
+  expect scanned(cursor, map) == "d=4"
 }
 
 test "pruning stops at its limit, and has nothing to do for a snapshot that's still pinned" {
@@ -285,7 +272,7 @@ test "a batch that just fits is made, and one with another put is refused whole"
   expect map.apply([:put("bee", 2), :put("cat", 3)]) == 2
   expect map.apply([:put("dog", 4)]) fails Full {}
   snapshot = map.snapshot()
-  expect rest(map.scan(snapshot), map) == "ant=1 bee=2 cat=3"
+  expect scanned(map.scan(snapshot), map) == "ant=1 bee=2 cat=3"
 }
 
 test "a full map still takes deletes, which make room" {
@@ -362,10 +349,6 @@ test "a refused edit prunes nothing" {
   expect map.edit_value("ant", value => value += 1) == 3
 }
 
-fn by_hand(a: F64, b: F64) -> Int {
-  if a < b { -1 } else if a > b { 1 } else { 0 }
-}
-
 test "a full map reports lack of room before a NaN, but an edit of one needs no room" {
   nan = 0.0 / 0.0
   var map = VersionedMap { ..VersionedMap<F64, Int>.new(by_hand, seed: 1), capacity: 2 }
@@ -382,8 +365,8 @@ test "the last version is read like any other" {
   earlier = map.snapshot()
   expect map.apply([:put("ant", 3)]) == Int.max_value() - 1
   last = map.snapshot()
-  expect rest(map.scan(earlier), map) == "ant=1 bee=2"
-  expect rest(map.scan(last), map) == "ant=3 bee=2"
+  expect scanned(map.scan(earlier), map) == "ant=1 bee=2"
+  expect scanned(map.scan(last), map) == "ant=3 bee=2"
 }
 
 test "each failure says what went wrong" {

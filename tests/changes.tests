@@ -1,27 +1,10 @@
 // Listing the changes between two snapshots, as a user sees it.
 
-import mvmap { Change, ChangeCursor, Snapshot, VersionedMap, natural_order }
-
-type Letters = VersionedMap<Text, Int>
-
-fn shown(value: Int?) -> Text {
-  if value is some(number) { "{number}" } else { "none" }
-}
-
-fn step(edit cursor: ChangeCursor<Text>, map: Letters) -> Text? {
-  change = try cursor.next(map)
-  "({change.key}, {shown(change.before)}, {shown(change.after)})"
-}
-
-// Runs a cursor to its end, and lists what it yields.
-fn rest(take cursor: ChangeCursor<Text>, map: Letters) -> Text {
-  var changes = List<Text>()
-  while step(edit cursor, map) is some(change) { changes.push(change) }
-  changes.join(" ")
-}
+import mvmap { Change, Snapshot, VersionedMap, natural_order }
+import ./helpers { Letters, Ticket, by_number, ignoring_case, listed, new_map, next_row }
 
 fn four_keys() -> Letters {
-  var map = Letters.new(natural_order, seed: 1)
+  var map = new_map()
   map.apply([:put("a", 1), :put("b", 2), :put("c", 3), :put("d", 4)])
   map
 }
@@ -36,17 +19,17 @@ fn make_three_changes(edit map: Letters) -> (Snapshot, Snapshot) {
 test "a listing says how to make the changes, or from the newer snapshot how to undo them" {
   var map = four_keys()
   (s, t) = make_three_changes(edit map)
-  expect rest(map.changes(s, t), map) == "(b, 2, 20) (c, 3, none) (e, none, 5)"
-  expect rest(map.changes(t, s), map) == "(b, 20, 2) (c, none, 3) (e, 5, none)"
+  expect listed(map.changes(s, t), map) == "(b, 2, 20) (c, 3, none) (e, none, 5)"
+  expect listed(map.changes(t, s), map) == "(b, 20, 2) (c, none, 3) (e, 5, none)"
 }
 
 test "a listing keeps to its bounds" {
   var map = four_keys()
   (s, t) = make_three_changes(edit map)
-  expect rest(map.changes(s, t, :exclusive("b"), :inclusive("e")), map)
+  expect listed(map.changes(s, t, :exclusive("b"), :inclusive("e")), map)
     == "(c, 3, none) (e, none, 5)"
-  expect rest(map.changes(s, t, :inclusive("d"), :exclusive("e")), map) == ""
-  expect rest(map.changes(s, t, :inclusive("e"), :inclusive("b")), map) == ""
+  expect listed(map.changes(s, t, :inclusive("d"), :exclusive("e")), map) == ""
+  expect listed(map.changes(s, t, :inclusive("e"), :inclusive("b")), map) == ""
 }
 
 test "there are no changes within one version, or across an empty batch" {
@@ -56,7 +39,7 @@ test "there are no changes within one version, or across an empty batch" {
   map.apply([])
   u = map.snapshot()
   (first, second) = each((s, s), (t, twin), (t, u))
-  expect rest(map.changes(first, second), map) == ""
+  expect listed(map.changes(first, second), map) == ""
 }
 
 type Between = not_taken | kept | released | pruned
@@ -86,10 +69,8 @@ test "putting an equal value is a change, and what happened in between doesn't s
   }
 
   if between == :pruned { map.prune() }
-  expect rest(map.changes(s, t), map) == "(a, 1, 1) (b, 2, 2) (c, 3, 31)"
+  expect listed(map.changes(s, t), map) == "(a, 1, 1) (b, 2, 2) (c, 3, 31)"
 }
-
-fn ignoring_case(a: Text, b: Text) -> Int { natural_order(a.lower_ascii(), b.lower_ascii()) }
 
 test "a key is spelled as in the second snapshot, or as in the first if the second lacks it" {
   var map = Letters.new(ignoring_case, seed: 1)
@@ -97,24 +78,24 @@ test "a key is spelled as in the second snapshot, or as in the first if the seco
   s = map.snapshot()
   map.apply([:put("ASH", 5), :delete("ELM")])
   t = map.snapshot()
-  expect rest(map.changes(s, t), map) == "(ASH, 1, 5) (Elm, 2, none)"
-  expect rest(map.changes(t, s), map) == "(Ash, 5, 1) (Elm, none, 2)"
+  expect listed(map.changes(s, t), map) == "(ASH, 1, 5) (Elm, 2, none)"
+  expect listed(map.changes(t, s), map) == "(Ash, 5, 1) (Elm, none, 2)"
 }
 
 test "a cursor and its copy each go on, whatever is written or pruned" {
   var map = four_keys()
   (s, t) = make_three_changes(edit map)
   var cursor = map.changes(s, t)
-  expect step(edit cursor, map) == "(b, 2, 20)"
+  expect next_row(edit cursor, map) == "(b, 2, 20)"
 
   var cursors = [cursor, cursor]
   map.apply([:delete("a"), :delete("b"), :delete("d"), :delete("e"), :put("bb", 8), :put("c", 7)])
   map.prune()
   for edit going in cursors {
-    expect step(edit going, map) == "(c, 3, none)"
-    expect step(edit going, map) == "(e, none, 5)"
-    expect step(edit going, map) is none
-    expect step(edit going, map) is none
+    expect next_row(edit going, map) == "(c, 3, none)"
+    expect next_row(edit going, map) == "(e, none, 5)"
+    expect next_row(edit going, map) is none
+    expect next_row(edit going, map) is none
   }
 }
 
@@ -146,10 +127,6 @@ test "another map's snapshot is refused, and the first snapshot's refusal comes 
   expect map.changes(f, s) fails :other_map
   expect map.changes(s, f) fails :released
 }
-
-unique type Ticket { number: Int }
-
-fn by_number(a: Ticket, b: Ticket) -> Int { natural_order(a.number, b.number) }
 
 test "listed keys and values needn't be copyable or comparable" {
   var map = VersionedMap<Ticket, Ticket>.new(by_number, seed: 1)

@@ -1,23 +1,16 @@
 // Editing a value in place, as a user sees it.
 
-import mvmap { Snapshot, VersionedMap, natural_order }
-
-type Letters = VersionedMap<Text, Int>
+import mvmap { VersionedMap, natural_order }
+import ./helpers { Letters, ignoring_case, new_map, scanned }
 
 fn one_key() -> Letters {
-  var map = Letters.new(natural_order, seed: 1)
+  var map = new_map()
   map.apply([:put("a", 1)])
   map
 }
 
-fn scanned(map: Letters, snapshot: Snapshot) -> Text {
-  var cursor = map.scan(snapshot), entries = List<Text>()
-  while cursor.next(map) is some(entry) { entries.push("{entry.key}={entry.value}") }
-  entries.join(" ")
-}
-
 test "an edit changes one key, and stores no more values" {
-  var map = Letters.new(natural_order, seed: 1)
+  var map = new_map()
   expect map.apply([:put("a", 1), :put("b", 2)]) == 1
   expect map.edit_value("a", value => value += 10) == 2
   expect map.get("a") == 11 and map.get("b") == 2
@@ -43,10 +36,8 @@ test "each edit makes one version, even if it changes nothing" {
   expect map.edit_value("a", value => value += 4) == 4
   expect map.apply([:put("b", 5)]) == 5
   snapshot = map.snapshot()
-  expect snapshot.version == 5 and scanned(map, snapshot) == "a=7 b=5"
+  expect snapshot.version == 5 and scanned(map.scan(snapshot), map) == "a=7 b=5"
 }
-
-fn ignoring_case(a: Text, b: Text) -> Int { natural_order(a.lower_ascii(), b.lower_ascii()) }
 
 test "an edited key keeps its stored spelling, whether or not it's copied" {
   var map = Letters.new(ignoring_case, seed: 1)
@@ -54,7 +45,7 @@ test "an edited key keeps its stored spelling, whether or not it's copied" {
   if each(false, true) { _ = map.snapshot() }
   expect map.edit_value("ASH", value => value += 1) == 2
   snapshot = map.snapshot()
-  expect scanned(map, snapshot) == "Ash=2"
+  expect scanned(map.scan(snapshot), map) == "Ash=2"
 }
 
 test "editing a NaN finds nothing" {

@@ -2,14 +2,11 @@
 
 import mvmap { Change, Snapshot, UnorderedKey, VersionedMap, natural_order }
 import random
+import ./helpers { by_hand, scanned, scanned_now }
 
 type Readings = VersionedMap<F64, Text>
 
 const nan = 0.0 / 0.0
-
-fn by_hand(a: F64, b: F64) -> Int {
-  if a < b { -1 } else if a > b { 1 } else { 0 }
-}
 
 fn by_hand_reversed(a: F64, b: F64) -> Int { by_hand(b, a) }
 
@@ -17,17 +14,6 @@ fn three_keys(take compare: fn(F64, F64) -> Int, seed: Int) -> Readings {
   var map = Readings.new(compare, seed)
   map.apply([:put(1.0, "a"), :put(2.0, "b"), :put(3.0, "c")])
   map
-}
-
-fn scanned(map: Readings, snapshot: Snapshot) -> Text {
-  var cursor = map.scan(snapshot), entries = List<Text>()
-  while cursor.next(map) is some(entry) { entries.push("{entry.key}={entry.value}") }
-  entries.join(" ")
-}
-
-fn scanned_now(take map: Readings) -> Text {
-  snapshot = map.snapshot()
-  scanned(map, snapshot)
 }
 
 test "a batch that puts a NaN is refused whole, whichever way the keys go" (seed: Int) {
@@ -56,7 +42,7 @@ test "two keys are enough to refuse a NaN, though a deleted one comes first" (se
   snapshot = map.snapshot()
   expect map.apply([:delete(1.0)]) == 2
   expect map.apply([:put(nan, "x")]) fails UnorderedKey {}
-  expect scanned(map, snapshot) == "1=a 2=b 3=c" and scanned_now(map) == "2=b 3=c"
+  expect scanned(map.scan(snapshot), map) == "1=a 2=b 3=c" and scanned_now(map) == "2=b 3=c"
 }
 
 test "the keys at both ends, and beyond them, are accepted" (seed: Int) {
@@ -93,7 +79,7 @@ test "an old NaN that a snapshot keeps lets no other in, and keeps no number out
 
 // All that a caller can see of a map.
 fn observed(take map: Readings, snapshots: [Snapshot]) -> Text {
-  scans = snapshots.map(snapshot => scanned(map, snapshot))
+  scans = snapshots.map(snapshot => scanned(map.scan(snapshot), map))
   waiting = map.prune(0)
   "{map.version} {map.size} {map.stored_count()} {waiting} {scans} {scanned_now(map)}"
 }
