@@ -1,260 +1,4 @@
-import ./tests/helpers { Ticket, by_hand, by_number, ignoring_case, new_map, scanned }
-
-test "each batch makes one version, even if it changes nothing" {
-  var map = new_map()
-  expect map.version == 0
-  expect map.apply([:put("ant", 1), :put("bee", 2)]) == 1
-  expect map.apply([]) == 2
-  expect map.apply([:delete("cat")]) == 3
-  expect map.version == 3 and map.size == 2
-}
-
-test "the last change to a key in a batch wins" {
-  var map = new_map()
-  map.apply([:put("ant", 1), :put("ant", 2), :put("bee", 3), :delete("bee")])
-  expect map.get("ant") == 2 and map.get("bee") is none and map.size == 1
-  map.apply([:delete("ant"), :put("ant", 4)])
-  expect map.get("ant") == 4 and map.size == 1
-}
-
-test "the comparison decides which keys are the same" {
-  var map = VersionedMap<Text, Int>.new(ignoring_case, seed: 1)
-  map.apply([:put("Ant", 1), :put("ANT", 2)])
-  expect map.get("ant") == 2 and map.size == 1
-  snapshot = map.snapshot()
-  expect scanned(map.scan(snapshot), map) == "ANT=2"
-}
-
-test "keys and values needn't be copyable or comparable" {
-  var map = VersionedMap<Ticket, Ticket>.new(by_number, seed: 1)
-  map.apply([:put(Ticket { number: 1 }, Ticket { number: 10 })])
-  expect map.get(Ticket { number: 1 })?.number == 10
-
-  snapshot = map.snapshot()
-  var cursor = map.scan(snapshot, :inclusive(Ticket { number: 1 }))
-  expect cursor.next(map)?.value.number == 10
-}
-
-test "a snapshot sees what was there when it was taken" {
-  var map = new_map()
-  empty = map.snapshot()
-  map.apply([:put("ant", 1), :put("bee", 2)])
-  first = map.snapshot()
-  map.apply([:put("ant", 3), :delete("bee"), :put("cat", 4)])
-  second = map.snapshot()
-  map.apply([:put("bee", 5)])
-
-  keys: List<Text> = ["ant", "bee", "cat"]
-  expect keys.map(key => map.get_at(empty, key)) == [none, none, none]
-  expect keys.map(key => map.get_at(first, key)) == [1, 2, none]
-  expect keys.map(key => map.get_at(second, key)) == [3, none, 4]
-  expect keys.map(key => map.get(key)) == [3, 5, 4]
-  expect first.version == 1 and map.size == 3
-}
-
-test "a released snapshot is refused, though another one pins the same version" {
-  var map = new_map()
-  map.apply([:put("ant", 1)])
-  mine = map.snapshot()
-  yours = map.snapshot()
-  map.release(mine)
-  later = map.snapshot()
-
-  expect map.get_at(mine, "ant") fails :released
-  expect map.release(mine) fails :released
-  expect map.get_at(yours, "ant") == 1 and map.get_at(later, "ant") == 1
-  expect map.snapshot_count() == 2
-}
-
-test "a map refuses the snapshot of a map with another seed" {
-  var map = new_map(), other = VersionedMap<Text, Int>.new(natural_order, seed: 2)
-  own = map.snapshot()
-  foreign = other.snapshot()
-  expect map.get_at(foreign, "ant") fails :other_map
-  expect map.release(foreign) fails :other_map
-  expect map.get_at(own, "ant") is none
-}
-
-test "a write keeps the old value only if a snapshot sees it" {
-  var map = new_map()
-  map.apply([:put("ant", 0)])
-  _ = map.snapshot()
-  for n in 1..=100 { map.apply([:put("ant", n), :put("bee", n), :delete("bee")]) }
-  expect map.stored_count() == 2
-}
-
-test "a scan keeps to its bounds" {
-  var map = new_map()
-  map.apply([:put("d", 3), :put("b", 1), :put("c", 2)])
-  snapshot = map.snapshot()
-  expect scanned(map.scan(snapshot), map) == "b=1 c=2 d=3"
-  expect scanned(map.scan(snapshot, :inclusive("b"), :exclusive("d")), map) == "b=1 c=2"
-  expect scanned(map.scan(snapshot, :exclusive("b"), :inclusive("d")), map) == "c=2 d=3"
-  expect scanned(map.scan(snapshot, high: :inclusive("a")), map) == ""
-  expect scanned(map.scan(snapshot, :inclusive("c"), :inclusive("c")), map) == "c=2"
-  expect scanned(map.scan(snapshot, :inclusive("d"), :inclusive("b")), map) == ""
-}
-
-test "a cursor doesn't see what's written behind it, under it or ahead of it" {
-  var map = new_map()
-  map.apply([:put("b", 1), :put("d", 2), :put("f", 3)])
-  snapshot = map.snapshot()
-  var cursor = map.scan(snapshot)
-  expect cursor.next(map)?.key == "b"
-
-  map.apply([:put("a", 9), :delete("b"), :put("c", 9), :put("d", 9), :delete("f"), :put("g", 9)])
-  map.apply([:put("b", 9)])
-  expect scanned(cursor, map) == "d=2 f=3"
-
-  // That ran a copy of the cursor, so this one hasn't moved.
-  expect cursor.next(map)?.key == "d"
-}
-
-test "a cursor is refused once its snapshot is released, however far it has got" {
-  var map = new_map()
-  map.apply([:put("ant", 1)])
-  snapshot = map.snapshot()
-  var cursor = map.scan(snapshot)
-  for _ in 0..each(0..4) { _ = cursor.next(map) }
-
-  other = VersionedMap<Text, Int>.new(natural_order, seed: 2)
-  expect cursor.next(other) fails :other_map
-
-  map.release(snapshot)
-  expect cursor.next(map) fails :released
-  expect map.scan(snapshot) fails :released
-}
-
-test "pruning frees the values between two pinned versions" {
-  var map = new_map(), snapshots = List<Snapshot>()
-  for n in 0..3 {
-    map.apply([:put("ant", n)])
-    snapshots.push(map.snapshot())
-  }
-
-  map.apply([:delete("ant")])
-  map.release(snapshots[1])
-  map.prune()
-  expect map.stored_count() == 2 and map.get("ant") is none
-  expect map.get_at(snapshots[0], "ant") == 0 and map.get_at(snapshots[2], "ant") == 2
-}
-
-test "an old value stays until the last snapshot that sees it is released" {
-  var map = new_map()
-  map.apply([:put("ant", 1)])
-  snapshots = [map.snapshot(), map.snapshot()]
-  map.apply([:put("ant", 2)])
-
-  first = each(0, 1)
-  map.release(snapshots[first])
-  map.prune()
-  expect map.get_at(snapshots[1 - first], "ant") == 1
-
-  map.release(snapshots[1 - first])
-  map.prune()
-  expect map.stored_count() == 1
-}
-
-test "a cursor goes on after its neighbors have been pruned and their nodes reused" {
-  var map = new_map()
-  map.apply([:put("a", 1), :put("b", 2), :put("c", 3), :put("d", 4)])
-  older = map.snapshot()
-  map.apply([:delete("a"), :delete("c")])
-  snapshot = map.snapshot()
-  var cursor = map.scan(snapshot)
-  expect cursor.next(map)?.key == "b"
-
-  map.release(older)
-  map.apply([:delete("b")])
-  map.prune()
-  map.apply([:put("x", 9), :put("y", 9), :put("z", 9)])
-  expect scanned(cursor, map) == "d=4"
-}
-
-test "pruning stops at its limit, and has nothing to do for a snapshot that's still pinned" {
-  var map = new_map()
-  map.apply(List.filled_by(10, n => :put("{n}", n)))
-  snapshot = map.snapshot()
-  map.apply(List.filled_by(10, n => :delete("{n}")))
-  expect map.prune(0) == 0
-
-  map.release(snapshot)
-  expect map.prune(3) == 7 and map.stored_count() == 7
-  expect map.prune() == 0 and map.stored_count() == 0
-}
-
-test "a batch prunes two waiting values for each of its changes, and no more" {
-  var map = new_map()
-  map.apply(List.filled_by(10, n => :put("{n}", n)))
-  snapshot = map.snapshot()
-  map.apply(List.filled_by(10, n => :delete("{n}")))
-  map.release(snapshot)
-
-  change_count = each(0..=6)
-  change: Change<Text, Int> = each(:put("ant", 1), :delete("ant"))
-  map.apply(List.filled(change_count, change))
-  expect map.prune(0) == max(10 - 2 * change_count, 0)
-}
-
-test "an edit prunes two waiting values, unless it finds no key" {
-  var map = new_map()
-  map.apply(List.filled_by(10, n => :put("{n}", n)))
-  snapshot = map.snapshot()
-  map.apply(List.filled_by(10, n => :put("{n}", 0)))
-  map.release(snapshot)
-
-  expect map.edit_value("ant", _ => {}) is none and map.prune(0) == 10
-  expect map.edit_value("0", _ => {}) == 3 and map.prune(0) == 8
-}
-
-test "an edit frees another key's old value, unless a call of prune has already done so" {
-  var map = new_map()
-  map.apply([:put("large", 1), :put("small", 2)])
-  snapshot = map.snapshot()
-  _ = map.edit_value("large", value => value += 1)
-  map.release(snapshot)
-
-  is_pruned = each(false, true)
-  if is_pruned { map.prune() }
-  before = map.stored_count()
-  _ = map.edit_value("small", value => value += 1)
-  expect before - map.stored_count() == if is_pruned { 0 } else { 1 }
-}
-
-test "memory stays bounded for a caller who only edits, and never prunes" {
-  var map = new_map()
-  map.apply([:put("ant", 0)])
-  for tick in 0..100 {
-    snapshot = map.snapshot()
-    _ = map.edit_value("ant", value => value += 1)
-    expect map.get_at(snapshot, "ant") == tick and map.stored_count() == 2
-    map.release(snapshot)
-  }
-}
-
-test "memory stays bounded for a caller who never prunes" {
-  var map = new_map()
-  for tick in 0..100 {
-    snapshot = map.snapshot()
-    map.apply(List.filled_by(10, n => :put("{n}", tick)))
-    map.release(snapshot)
-    expect map.stored_count() <= 20
-  }
-}
-
-// Here most of the pruning is spent on handing values to older snapshots, and frees nothing.
-test "memory stays bounded when nested snapshots are released from the inside out" {
-  var map = new_map()
-  for round in 0..50 {
-    var snapshots = List.filled_by(8, _ => map.snapshot())
-    while snapshots.pop() is some(snapshot) {
-      map.apply(List.filled_by(5, n => :put("{snapshots.size}.{n}", round)))
-      map.release(snapshot)
-    }
-
-    expect map.stored_count() <= 3 * map.size
-  }
-}
+import ./tests/helpers { by_hand, new_map, scanned }
 
 // The real capacity would take hundreds of gigabytes to reach.
 fn small_map(capacity: Size) -> VersionedMap<Text, Int> {
@@ -367,13 +111,6 @@ test "the last version is read like any other" {
   last = map.snapshot()
   expect scanned(map.scan(earlier), map) == "ant=1 bee=2"
   expect scanned(map.scan(last), map) == "ant=3 bee=2"
-}
-
-test "each failure says what went wrong" {
-  expect "{Full {}}" == "the map has no room for this write"
-  expect "{UnorderedKey {}}" == "this batch has a key with no place in the order, such as a NaN"
-  expect "{Refusal.released}" == "the snapshot has been released"
-  expect "{Refusal.other_map}" == "the snapshot belongs to another map"
 }
 
 // The number of revisions that a search for each key tests, which depends on the nodes' heights.

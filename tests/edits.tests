@@ -98,3 +98,39 @@ test "a million appends leave one list" {
   expect (try map.get("log")) == List.filled_by(1_000_000, n => n)
   expect map.version == 1_000_001 and map.stored_count() == 1
 }
+
+test "an edit prunes two waiting values, unless it finds no key" {
+  var map = new_map()
+  map.apply(List.filled_by(10, n => :put("{n}", n)))
+  snapshot = map.snapshot()
+  map.apply(List.filled_by(10, n => :put("{n}", 0)))
+  map.release(snapshot)
+
+  expect map.edit_value("ant", _ => {}) is none and map.prune(0) == 10
+  expect map.edit_value("0", _ => {}) == 3 and map.prune(0) == 8
+}
+
+test "an edit frees another key's old value, unless a call of prune has already done so" {
+  var map = new_map()
+  map.apply([:put("large", 1), :put("small", 2)])
+  snapshot = map.snapshot()
+  _ = map.edit_value("large", value => value += 1)
+  map.release(snapshot)
+
+  is_pruned = each(false, true)
+  if is_pruned { map.prune() }
+  before = map.stored_count()
+  _ = map.edit_value("small", value => value += 1)
+  expect before - map.stored_count() == if is_pruned { 0 } else { 1 }
+}
+
+test "memory stays bounded for a caller who only edits, and never prunes" {
+  var map = new_map()
+  map.apply([:put("ant", 0)])
+  for tick in 0..100 {
+    snapshot = map.snapshot()
+    _ = map.edit_value("ant", value => value += 1)
+    expect map.get_at(snapshot, "ant") == tick and map.stored_count() == 2
+    map.release(snapshot)
+  }
+}
