@@ -1,116 +1,35 @@
-import ./tests/helpers { by_hand, new_map, scanned }
+import ./tests/helpers { by_hand }
 
 // The real capacity would take hundreds of gigabytes to reach.
-fn small_map(capacity: Size) -> VersionedMap<Text, Int> {
-  require capacity <= nodes.max_items
+pub fn with_capacity<K: Owned, V: Owned>(
+  take map: VersionedMap<K, V>,
+  capacity: Size,
+) -> VersionedMap<K, V> {
+  require map.stored_count() <= capacity <= nodes.max_items
 
-  VersionedMap { ..new_map(), capacity }
+  map.capacity = capacity
+  map
 }
 
-test "a batch that just fits is made, and one with another put is refused whole" {
-  var map = small_map(3)
-  map.apply([:put("ant", 1)])
-  expect map.apply([:delete("ant"), :put("bee", 2), :put("cat", 3), :put("dog", 4)]) fails Full {}
-  expect map.version == 1 and map.size == 1 and map.get("ant") == 1 and map.get("bee") is none
+// Skips ahead, as if by empty batches.
+pub fn at_version<K: Owned, V: Owned>(
+  take map: VersionedMap<K, V>,
+  version: Version,
+) -> VersionedMap<K, V> {
+  require map.version <= version < open_end
 
-  expect map.apply([:put("bee", 2), :put("cat", 3)]) == 2
-  expect map.apply([:put("dog", 4)]) fails Full {}
-  snapshot = map.snapshot()
-  expect scanned(map.scan(snapshot), map) == "ant=1 bee=2 cat=3"
-}
-
-test "a full map still takes deletes, which make room" {
-  var map = small_map(2)
-  map.apply([:put("ant", 1), :put("bee", 2)])
-  expect map.apply([:put("ant", 3)]) fails Full {}
-  map.apply([:delete("bee")])
-  map.apply([:put("ant", 3)])
-  expect map.get("ant") == 3
-}
-
-test "old values take up room until they're pruned, and a refused batch prunes none" {
-  var map = small_map(2)
-  map.apply([:put("ant", 1)])
-  snapshot = map.snapshot()
-  map.apply([:put("ant", 2)])
-  expect map.apply([:put("bee", 3)]) fails Full {}
-  expect map.get_at(snapshot, "ant") == 1
-
-  map.release(snapshot)
-  expect map.apply([:put("bee", 3)]) fails Full {}
-  expect map.prune(0) == 1
-  map.prune()
-  expect map.apply([:put("bee", 3)]) == 3
-}
-
-test "a full map refuses an edit only if a snapshot sees the value, and then changes nothing" {
-  var map = small_map(2), calls = 0
-  map.apply([:put("ant", 1)])
-  snapshot = map.snapshot()
-  map.apply([:put("bee", 2)])
-
-  expect map.edit_value("ant", _ => calls += 1) fails Full {}
-  expect map.edit_value("cat", _ => calls += 1) is none
-  expect calls == 0 and map.version == 2 and map.get("ant") == 1
-
-  expect map.edit_value("bee", value => value += 10) == 3
-  expect map.get_at(snapshot, "ant") == 1
-  map.release(snapshot)
-  expect map.edit_value("ant", value => value += 10) == 4
-  expect map.get("ant") == 11 and map.get("bee") == 12 and map.stored_count() == 2
-}
-
-test "a full map says the same of an edit and of a batch" {
-  var map = small_map(2), said = List<Text>()
-  map.apply([:put("a", 1)])
-  _ = map.snapshot()
-  map.apply([:put("b", 2)])
-
-  _ = map.edit_value("a", value => value += 1) catch e { said.push("{e}") }
-  _ = map.apply([:put("c", 3)]) catch e { said.push("{e}") }
-  expect said == ["the map has no room for this write", "the map has no room for this write"]
-}
-
-test "an edit's copy can take the last room" {
-  var map = small_map(2)
-  map.apply([:put("ant", 1)])
-  snapshot = map.snapshot()
-  for version in 2..=3 { expect map.edit_value("ant", value => value += 1) == version }
-  expect map.get("ant") == 3 and map.get_at(snapshot, "ant") == 1
-}
-
-test "a refused edit prunes nothing" {
-  var map = small_map(2)
-  map.apply([:put("ant", 1)])
-  released = map.snapshot()
-  map.apply([:put("ant", 2)])
-  map.release(released)
-  _ = map.snapshot()
-
-  expect map.edit_value("ant", value => value += 1) fails Full {}
-  expect map.prune(0) == 1
-  map.prune()
-  expect map.edit_value("ant", value => value += 1) == 3
+  map.version = version
+  map
 }
 
 test "a full map reports lack of room before a NaN, but an edit of one needs no room" {
   nan = 0.0 / 0.0
-  var map = VersionedMap { ..VersionedMap<F64, Int>.new(by_hand, seed: 1), capacity: 2 }
+  var map = with_capacity(VersionedMap<F64, Int>.new(by_hand, seed: 1), 2)
   map.apply([:put(1.0, 1), :put(2.0, 2)])
   _ = map.snapshot()
   expect map.apply([:put(nan, 3)]) fails Full {}
   expect map.apply([:delete(nan)]) fails UnorderedKey {}
   expect map.edit_value(nan, value => value += 1) is none
-}
-
-test "the last version is read like any other" {
-  var map = VersionedMap { ..new_map(), version: Int.max_value() - 3 }
-  map.apply([:put("ant", 1), :put("bee", 2)])
-  earlier = map.snapshot()
-  expect map.apply([:put("ant", 3)]) == Int.max_value() - 1
-  last = map.snapshot()
-  expect scanned(map.scan(earlier), map) == "ant=1 bee=2"
-  expect scanned(map.scan(last), map) == "ant=3 bee=2"
 }
 
 // The number of revisions that a search for each key tests, which depends on the nodes' heights.
