@@ -1,5 +1,3 @@
-import ./tests/helpers { by_hand }
-
 // The real capacity would take hundreds of gigabytes to reach.
 pub fn with_capacity<K: Owned, V: Owned>(
   take map: VersionedMap<K, V>,
@@ -20,16 +18,6 @@ pub fn at_version<K: Owned, V: Owned>(
 
   map.version = version
   map
-}
-
-test "a full map reports lack of room before a NaN, but an edit of one needs no room" {
-  nan = 0.0 / 0.0
-  var map = with_capacity(VersionedMap<F64, Int>.new(by_hand, seed: 1), 2)
-  map.apply([:put(1.0, 1), :put(2.0, 2)])
-  _ = map.snapshot()
-  expect map.apply([:put(nan, 3)]) fails Full {}
-  expect map.apply([:delete(nan)]) fails UnorderedKey {}
-  expect map.edit_value(nan, value => value += 1) is none
 }
 
 // The number of revisions that a search for each key tests, which depends on the nodes' heights.

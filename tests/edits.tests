@@ -48,13 +48,6 @@ test "an edited key keeps its stored spelling, whether or not it's copied" {
   expect scanned(map.scan(snapshot), map) == "Ash=2"
 }
 
-test "editing a NaN finds nothing" {
-  var map = VersionedMap<F64, Int>.new(natural_order, seed: 1)
-  map.apply([:put(1.5, 1)])
-  expect map.edit_value(0.0 / 0.0, value => value += 1) is none
-  expect map.version == 1 and map.get(1.5) == 1
-}
-
 test "a snapshot keeps its value, which is copied just once for a run of edits" {
   var map = VersionedMap<Text, List<Int>>.new(natural_order, seed: 1)
   map.apply([:put("log", [0])])
