@@ -1,7 +1,7 @@
 // A map that's running out of room, or out of versions.
 
-import mvmap { Full, at_version, with_capacity }
-import ./helpers { new_map, scanned }
+import mvmap { Full, at_version, natural_order, with_capacity }
+import ./helpers { Letters, new_map, scanned }
 
 test "a batch that just fits is made, and one with another put is refused whole" {
   var map = with_capacity(new_map(), 3)
@@ -13,6 +13,15 @@ test "a batch that just fits is made, and one with another put is refused whole"
   expect map.apply([:put("dog", 4)]) fails Full {}
   snapshot = map.snapshot()
   expect scanned(map.scan(snapshot), map) == "ant=1 bee=2 cat=3"
+}
+
+test "each put in a batch needs room, even if they all have one key" (seed: Int) {
+  var map = with_capacity(Letters.new(natural_order, seed), 3)
+  map.apply([:put("a", 1)])
+  expect map.apply([:put("b", 2), :put("b", 3), :put("b", 4)]) fails Full {}
+  expect map.version == 1
+  expect map.apply([:put("b", 2), :put("b", 3)]) == 2
+  expect map.get("b") == 3 and map.stored_count() == 2
 }
 
 test "a full map still takes deletes, which make room" {

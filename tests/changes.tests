@@ -1,7 +1,9 @@
 // Listing the changes between two snapshots, as a user sees it.
 
 import mvmap { Change, Snapshot, VersionedMap, natural_order }
-import ./helpers { Letters, Ticket, by_number, ignoring_case, listed, new_map, next_row }
+import ./helpers {
+  Letters, Ticket, by_number, ignoring_case, listed, new_map, next_row, scanned_now,
+}
 
 fn four_keys() -> Letters {
   var map = new_map()
@@ -21,6 +23,24 @@ test "a listing says how to make the changes, or from the newer snapshot how to 
   (s, t) = make_three_changes(edit map)
   expect listed(map.changes(s, t), map) == "(b, 2, 20) (c, 3, none) (e, none, 5)"
   expect listed(map.changes(t, s), map) == "(b, 20, 2) (c, none, 3) (e, 5, none)"
+}
+
+test "a reversed listing undoes the changes, if each row is applied as it's yielded" (seed: Int) {
+  var map = Letters.new(natural_order, seed)
+  map.apply([:put("a", 1), :put("b", 2), :put("c", 3)])
+  s = map.snapshot()
+  map.apply([:delete("a"), :put("d", 4)])
+  _ = map.edit_value("c", value => value *= 10)
+  t = map.snapshot()
+
+  var cursor = map.changes(t, s)
+  while cursor.next(map) is some(row) {
+    map.apply([if row.after is some(value) { :put(row.key, value) } else { :delete(row.key) }])
+  }
+
+  expect map.version == 6 and scanned_now(map) == "a=1 b=2 c=3"
+  u = map.snapshot()
+  expect listed(map.changes(s, u), map) == "(a, 1, 1) (c, 3, 3)"
 }
 
 test "a listing keeps to its bounds" {
@@ -138,4 +158,17 @@ test "listed keys and values needn't be copyable or comparable" {
   var cursor = map.changes(s, t, :inclusive(Ticket { number: 1 }))
   change = try cursor.next(map)
   expect change.key.number == 1 and change.before?.number == 10 and change.after?.number == 11
+}
+
+test "a value that's none is told apart from a key that isn't there" (seed: Int) {
+  var map = VersionedMap<Text, Int?>.new(natural_order, seed)
+  s = map.snapshot()
+  map.apply([:put("a", none)])
+  t = map.snapshot()
+  expect map.size == 1 and map.get("a") is some(none) and map.get("b") is none
+
+  var cursor = map.changes(s, t)
+  row = try cursor.next(map)
+  expect row.key == "a" and row.before is none and row.after is some(none)
+  expect cursor.next(map) is none
 }

@@ -1,7 +1,7 @@
 // Editing a value in place, as a user sees it.
 
 import mvmap { VersionedMap, natural_order }
-import ./helpers { Letters, ignoring_case, new_map, scanned }
+import ./helpers { Letters, ignoring_case, new_map, scanned, scanned_now }
 
 fn one_key() -> Letters {
   var map = new_map()
@@ -46,6 +46,33 @@ test "an edited key keeps its stored spelling, whether or not it's copied" {
   expect map.edit_value("ASH", value => value += 1) == 2
   snapshot = map.snapshot()
   expect scanned(map.scan(snapshot), map) == "Ash=2"
+}
+
+test "an edit keeps the sign of a zero key, and a put replaces it" (seed: Int) {
+  var map = VersionedMap<F64, Int>.new(natural_order, seed)
+  map.apply([:put(-0.0, 1)])
+  _ = map.edit_value(0.0, value => value += 1)
+  first = map.snapshot()
+  map.apply([:put(0.0, 5)])
+  second = map.snapshot()
+  expect map.size == 1
+
+  // The two zeros are equal, so only their bits tell them apart.
+  (snapshot, key, value) = each((first, -0.0, 2), (second, 0.0, 5))
+  var cursor = map.scan(snapshot)
+  entry = try cursor.next(map)
+  expect entry.key.bits() == key.bits() and entry.value == value
+  expect cursor.next(map) is none
+}
+
+test "editing and deleting in a copy of a map leaves the original alone" (seed: Int) {
+  var original = Letters.new(natural_order, seed)
+  original.apply([:put("a", 1), :put("b", 2)])
+  var map = copy original
+  _ = map.edit_value("a", value => value += 10)
+  map.apply([:delete("b")])
+  expect map.version == 3 and scanned_now(map) == "a=11"
+  expect original.version == 1 and scanned_now(original) == "a=1 b=2"
 }
 
 test "a snapshot keeps its value, which is copied just once for a run of edits" {

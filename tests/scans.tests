@@ -15,6 +15,18 @@ test "a scan keeps to its bounds" {
   expect scanned(map.scan(snapshot, :inclusive("d"), :inclusive("b")), map) == ""
 }
 
+fn by_extremes(a: Text, b: Text) -> Int {
+  if a < b { Int.min_value() } else if a > b { Int.max_value() } else { 0 }
+}
+
+test "only the sign of a comparison matters, even at the ends of Int" (seed: Int) {
+  var map = VersionedMap<Text, Int>.new(by_extremes, seed)
+  map.apply([:put("c", 3), :put("a", 1), :put("b", 2)])
+  expect map.get("b") == 2
+  snapshot = map.snapshot()
+  expect scanned(map.scan(snapshot, :exclusive("a"), :inclusive("c")), map) == "b=2 c=3"
+}
+
 test "a cursor doesn't see what's written behind it, under it or ahead of it" {
   var map = new_map()
   map.apply([:put("b", 1), :put("d", 2), :put("f", 3)])
