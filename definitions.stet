@@ -85,19 +85,6 @@ spec fn are_dated<K: Owned, V: Owned>(revisions: SkipList<Revision<K, V>>) -> Bo
 // Whether the map's comparison is a total order.
 pub spec fn VersionedMap.is_ordered(self) -> Bool { @order.is_total() }
 
-// Whether the comparison calls a key equal to all that the map stores, including the old ones.
-pub spec fn VersionedMap.equals_every_key(self, key: K) -> Bool {
-  every id: NodeId {
-    if @revisions.stored(id) is some(revision) { @order.of(revision.key, key) == 0 }
-  }
-}
-
-pub spec fn VersionedMap.names_every_key(self, change: Change<K, V>) -> Bool {
-  match change {
-    :put(key, _) | :delete(key) => @equals_every_key(key)
-  }
-}
-
 // Whether the revisions go by key, and then from newest to oldest with no overlap.
 spec fn are_sorted<K: Owned, V: Owned>(
   revisions: SkipList<Revision<K, V>>,
@@ -158,6 +145,12 @@ pub spec fn VersionedMap.value_in(self, version: Int, key: K) -> V? {
 // The version whose batch put the value that a key has in this version, if it has one.
 pub spec fn VersionedMap.put_version(self, version: Int, key: K) -> Int? {
   (try @revisions.stored(try @node_in(version, key))).lifetime.first
+}
+
+spec fn Change.key(self) -> K {
+  match self {
+    :put(key, _) | :delete(key) => key
+  }
 }
 
 // What some changes make of a key's present entry. The last one that names the key decides.

@@ -65,7 +65,7 @@ fn VersionedMap.start_edit<K: Owned + Copy, V: Owned + Copy>(edit self, key: K) 
 
   claim @keeps_pinned_versions(old self)
 
-  if @is_wildcard(key) { return none }
+  if @detect_wildcard(key) { return none }
   gap = @find_gap(@version, key)
   id = try @revision_after(gap, @version, key)
   if @stored_count() == @capacity and @pins.is_pinned(@revisions.item(id).lifetime) { fail Full {} }

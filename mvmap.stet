@@ -173,7 +173,8 @@ pub fn VersionedMap.apply(edit self, take batch: List<Change<K, V>>) -> ignorabl
   claim if succeeds { result == @version == old @version + 1 } else { identical(self, old self) }
 
   // Whatever the comparison, a key that's equal to every key can't harm a map of two or more.
-  claim if old @size >= 2 and any change in old batch { (old self).names_every_key(change) } {
+  claim if old @size >= 2
+      and any change in old batch { (old self).equals_every_key(change.key()) } {
     fails
   }
 
@@ -195,7 +196,7 @@ pub fn VersionedMap.apply(edit self, take batch: List<Change<K, V>>) -> ignorabl
   claim @keeps_pinned_versions(old self)
 
   if batch.count(change => change is :put(_, _)) > @capacity - @stored_count() { fail Full {} }
-  if batch.any(change => @is_unordered(change)) { fail UnorderedKey {} }
+  if batch.any(change => @detect_no_place(change)) { fail UnorderedKey {} }
   if @version + 1 == open_end { out_of_versions() }
 
   // This comes first, so that the batch can reuse the nodes.
