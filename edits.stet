@@ -69,16 +69,12 @@ fn VersionedMap.start_edit<K: Owned + Copy, V: Owned + Copy>(edit self, key: K) 
   gap = @find_gap(@version, key)
   id = try @revision_after(gap, @version, key)
   if @stored_count() == @capacity and @pins.is_pinned(@revisions.item(id).lifetime) { fail Full {} }
-  if @version + 1 == open_end { out_of_versions() }
 
-  @version += 1
-  proof same_revisions_give_same_entries(self, @version, old self, old @version)
+  @start_version()
   renewed = @renew(gap, id)
 
   // This can't come sooner, since removing a node would spoil the gap.
-  spec unpruned = self
-  @prune(pruning_per_change)
-  proof same_revisions_give_same_entries(self, @version, unpruned, @version)
+  @prune_for_writes(1)
   renewed
 }
 

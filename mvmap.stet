@@ -37,9 +37,6 @@ UnorderedKey is Shown {
   }
 }
 
-// A change leaves at most one old revision behind, so pruning at this pace gains on the writes.
-const pruning_per_change = 2
-
 // The end of a lifetime that hasn't ended yet. At a batch a nanosecond, it's 292 years away.
 const open_end: Version = Int.max_value()
 
@@ -197,13 +194,11 @@ pub fn VersionedMap.apply(edit self, take batch: List<Change<K, V>>) -> ignorabl
 
   if batch.count(change => change is :put(_, _)) > @capacity - @stored_count() { fail Full {} }
   if batch.any(change => @detect_no_place(change)) { fail UnorderedKey {} }
-  if @version + 1 == open_end { out_of_versions() }
 
-  // This comes first, so that the batch can reuse the nodes.
-  @prune(pruning_per_change * batch.size)
+  @start_version()
 
-  @version += 1
-  proof same_revisions_give_same_entries(self, @version, old self, old @version)
+  // This comes before the changes, so that they can reuse the nodes.
+  @prune_for_writes(batch.size)
   for done, change in take batch {
     // The changes only affect the new version, which no snapshot can have pinned yet.
     invariant @keeps_pinned_versions(old self) and @is_present_unpinned()
@@ -259,8 +254,6 @@ pub fn VersionedMap.prune(edit self, limit: Int = Int.max_value()) -> ignorable 
 
   @pins.backlog_size()
 }
-
-fn out_of_versions() -> never { panic("the map has run out of versions") }
 
 fn VersionedMap.value_at(self, version: Version, key: K) -> read V? {
   from self

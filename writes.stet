@@ -1,6 +1,34 @@
-// The changes that a batch or an edit makes to the new version. Each step leaves a valid map.
+// The steps by which a batch or an edit makes a new version. Each one leaves a valid map.
 
 part of mvmap
+
+// A write leaves at most one old revision behind, so pruning at this pace gains on the writes.
+const pruning_per_write = 2
+
+// Moves the present to a new version, which reads like the last one until it's written to.
+fn VersionedMap.start_version(edit self) {
+  claim @version == old @version + 1 and @is_present_unpinned()
+  claim identical(@revisions, old @revisions) and identical(@pins, old @pins)
+  claim if @is_ordered() { @has_same_entries(@version, old self, old @version) }
+  claim if @is_ordered() { @has_same_puts(@version, old self, old @version) }
+
+  if @version + 1 == open_end { out_of_versions() }
+  @version += 1
+  proof same_revisions_give_same_entries(self, @version, old self, old @version)
+}
+
+fn out_of_versions() -> never { panic("the map has run out of versions") }
+
+// Does the pruning that some writes owe. Each change in a batch is one write, and so is an edit.
+fn VersionedMap.prune_for_writes(edit self, count: Size) {
+  claim @keeps_pinned_versions(old self) and @keeps_version(old self, @version)
+  claim @revisions.size <= old @revisions.size
+  claim if @is_ordered() { @has_same_entries(@version, old self, @version) }
+  claim if @is_ordered() { @has_same_puts(@version, old self, @version) }
+
+  @prune(pruning_per_write * count)
+  proof same_revisions_give_same_entries(self, @version, old self, @version)
+}
 
 fn VersionedMap.put(edit self, take key: K, take value: V) {
   proved require @is_present_unpinned() and @revisions.size < @capacity
