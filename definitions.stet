@@ -216,6 +216,18 @@ spec fn VersionedMap.changed_only(
   }
 }
 
+// Whether the present now has a node's key and value, and what it had for all the other keys.
+spec fn VersionedMap.changed_only_to(self, before: VersionedMap<K, V>, id: NodeId) -> Bool {
+  @revisions.stored(id) is some(revision)
+    and @changed_only(before, revision.key, (revision.key, revision.value))
+}
+
+// Whether a node has a revision that began in the present version.
+spec fn VersionedMap.is_new(self, id: NodeId) -> Bool {
+  @revisions.stored(id) is some(revision)
+    and revision.lifetime == Lifetime { first: @version, end: open_end }
+}
+
 // Whether the present sees a revision, and no snapshot does.
 spec fn VersionedMap.is_only_in_present(self, id: NodeId) -> Bool {
   @sees(@version, id) and every snapshot: Snapshot {

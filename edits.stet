@@ -98,20 +98,6 @@ fn VersionedMap.renew<K: Owned + Copy, V: Owned + Copy>(edit self, gap: Gap, id:
   @insert(gap, retired.key, retired.value)
 }
 
-// Has a present revision that no snapshot sees begin in the new version.
-fn VersionedMap.redate(edit self, gap: Gap, id: NodeId) {
-  proved require @is_present_unpinned() and @is_only_in_present(id)
-  proved require @revisions.is_gap(gap) and @revisions.following(gap) == id
-  claim @keeps_pinned_versions(old self) and @is_new(id) and @has_same_contents(old self, id, id)
-  claim if @is_ordered() { @changed_only_to(old self, id) } by {
-    keys_are_unique(self, @version)
-    keys_are_unique(old self, @version)
-  }
-
-  @revisions.item(id).lifetime.first = @version
-  @revisions.touch(gap, @version)
-}
-
 // Hands the caller's function the value of a revision that began in the new version.
 fn VersionedMap.change_value(edit self, id: NodeId, change: fn(edit V)) {
   proved require @is_present_unpinned() and @is_new(id)
@@ -123,18 +109,4 @@ fn VersionedMap.change_value(edit self, id: NodeId, change: fn(edit V)) {
   }
 
   @revisions.edit_item(id, revision => change(edit revision.value))
-}
-
-// The claims above are written in terms of these definitions, which are never compiled.
-
-// Whether a node has a revision that began in the present version.
-spec fn VersionedMap.is_new(self, id: NodeId) -> Bool {
-  @revisions.stored(id) is some(revision)
-    and revision.lifetime == Lifetime { first: @version, end: open_end }
-}
-
-// Whether the present now has a node's key and value, and what it had for all the other keys.
-spec fn VersionedMap.changed_only_to(self, before: VersionedMap<K, V>, id: NodeId) -> Bool {
-  @revisions.stored(id) is some(revision)
-    and @changed_only(before, revision.key, (revision.key, revision.value))
 }

@@ -58,14 +58,6 @@ pub fn SkipList.new(seed: i128) -> SkipList<T> {
 // An item may be changed in place, as long as it still belongs in the same position.
 pub fn SkipList.item(self, id: NodeId) -> edit T { @nodes.item(id) }
 
-// Overwrites an item with one that belongs in the same position.
-pub fn SkipList.replace(edit self, id: NodeId, take item: T) {
-  claim (old self).has(id) and identical(@stored(id), some(old item))
-  claim @changed_only(old self, id) and @has_same_shape(old self)
-
-  @item(id) = item
-}
-
 // Changes an item where it is. It has to still belong in the same position.
 pub fn SkipList.edit_item(edit self, id: NodeId, change: fn(edit T)) {
   claim (old self).has(id) and @has(id)

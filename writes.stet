@@ -38,7 +38,8 @@ fn VersionedMap.put(edit self, take key: K, take value: V) {
 
   gap = @find_gap(@version, key)
   if @revision_after(gap, @version, key) is some(id) and not @retire(gap, id) {
-    @overwrite(gap, id, key, value)
+    @redate(gap, id)
+    @overwrite(id, key, value)
   } else {
     _ = @insert(gap, key, value)
   }
@@ -107,12 +108,24 @@ fn VersionedMap.insert(edit self, gap: Gap, take key: K, take value: V) -> NodeI
   id
 }
 
-// Puts a key's new revision in the node of one that no snapshot sees.
-fn VersionedMap.overwrite(edit self, gap: Gap, id: NodeId, take key: K, take value: V) {
+// Has a present revision that no snapshot sees begin in the new version.
+fn VersionedMap.redate(edit self, gap: Gap, id: NodeId) {
+  proved require @is_present_unpinned() and @is_only_in_present(id)
   proved require @revisions.is_gap(gap) and @revisions.following(gap) == id
-  proved require @is_present_unpinned()
-    and @is_only_in_present(id)
-    and @order.of(@key_at(id), key) == 0
+  claim @revisions.size == old @revisions.size
+  claim @keeps_pinned_versions(old self) and @is_new(id) and @has_same_contents(old self, id, id)
+  claim if @is_ordered() { @changed_only_to(old self, id) } by {
+    keys_are_unique(self, @version)
+    keys_are_unique(old self, @version)
+  }
+
+  @revisions.item(id).lifetime.first = @version
+  @revisions.touch(gap, @version)
+}
+
+// Gives a put's spelling and value to a revision that began in the new version.
+fn VersionedMap.overwrite(edit self, id: NodeId, take key: K, take value: V) {
+  proved require @is_present_unpinned() and @is_new(id) and @order.of(@key_at(id), key) == 0
   claim @revisions.size == old @revisions.size
   claim @keeps_pinned_versions(old self)
   claim if @is_ordered() { @changed_only(old self, old key, (old key, old value)) } by {
@@ -120,13 +133,9 @@ fn VersionedMap.overwrite(edit self, gap: Gap, id: NodeId, take key: K, take val
     keys_are_unique(old self, @version)
   }
 
-  @revisions.replace(id, Revision {
-    key,
-    value,
-    lifetime: Lifetime { first: @version, end: open_end },
-  })
-
-  @revisions.touch(gap, @version)
+  edit revision = @revisions.item(id)
+  revision.key = key
+  revision.value = value
 }
 
 // Frees a present revision that no snapshot sees.
