@@ -108,5 +108,5 @@ fn VersionedMap.change_value(edit self, id: NodeId, change: fn(edit V)) {
     keys_are_unique(old self, @version)
   }
 
-  @revisions.edit_item(id, revision => change(edit revision.value))
+  change(edit @revisions.item(id).value)
 }

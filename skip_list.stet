@@ -55,16 +55,9 @@ pub fn SkipList.new(seed: i128) -> SkipList<T> {
   SkipList { nodes: Nodes.new(seed), height: 1, size: 0, order: proof_only([head]) }
 }
 
-// An item may be changed in place, as long as it still belongs in the same position.
+// Lends an item, to read or to edit in place. An edited one has to still belong in the same
+// position, and `skip_unchanged` may pass over it until it has been given a `touch`.
 pub fn SkipList.item(self, id: NodeId) -> edit T { @nodes.item(id) }
-
-// Changes an item where it is. It has to still belong in the same position.
-pub fn SkipList.edit_item(edit self, id: NodeId, change: fn(edit T)) {
-  claim (old self).has(id) and @has(id)
-  claim @changed_only(old self, id) and @has_same_shape(old self)
-
-  change(edit @item(id))
-}
 
 pub fn SkipList.first(self) -> NodeId? {
   claim @is_first_after(0, result)
