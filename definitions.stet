@@ -24,18 +24,41 @@ pub spec fn VersionedMap.has_entry(self, version: Int, key: K, value: V) -> Bool
   }
 }
 
+// Whether a node has the key and the value that a node of an earlier map did.
+spec fn VersionedMap.has_same_contents(
+  self,
+  before: VersionedMap<K, V>,
+  id: NodeId,
+  earlier_id: NodeId,
+) -> Bool {
+  @revisions.stored(id) is some(now)
+    and before.revisions.stored(earlier_id) is some(earlier)
+    and identical(now.key, earlier.key)
+    and identical(now.value, earlier.value)
+}
+
+// Whether a node has the revision that it had in another map, though that may have ended since.
+spec fn VersionedMap.has_same_revision(self, other: VersionedMap<K, V>, id: NodeId) -> Bool {
+  @has_same_contents(other, id, id)
+    and @revisions.stored(id)?.lifetime.first == other.revisions.stored(id)?.lifetime.first
+}
+
+// Whether a version sees just the revisions that another map's version does, each in the same node.
+spec fn VersionedMap.sees_same_revisions(
+  self,
+  version: Int,
+  other: VersionedMap<K, V>,
+  other_version: Int,
+) -> Bool {
+  every id: NodeId {
+    @sees(version, id) == other.sees(other_version, id)
+      and if @sees(version, id) { @has_same_revision(other, id) }
+  }
+}
+
 // Whether a version sees just the keys and values that it did before, each in the same node.
 pub spec fn VersionedMap.keeps_version(self, before: VersionedMap<K, V>, version: Int) -> Bool {
-  every id: NodeId {
-    @sees(version, id) == before.sees(version, id)
-      and if @sees(version, id) {
-        @revisions.stored(id) is some(now)
-          and before.revisions.stored(id) is some(earlier)
-          and identical(now.key, earlier.key)
-          and identical(now.value, earlier.value)
-          and now.lifetime.first == earlier.lifetime.first
-      }
-  }
+  @sees_same_revisions(version, before, version)
 }
 
 // Whether the same snapshots are live, and each sees what it did before.
@@ -238,19 +261,6 @@ spec fn VersionedMap.is_only_in_present(self, id: NodeId) -> Bool {
 // Whether a snapshot sees a key's present value.
 pub spec fn VersionedMap.is_value_pinned(self, key: K) -> Bool {
   @node_in(@version, key) is some(id) and not @is_only_in_present(id)
-}
-
-// Whether a node has the key and the value that a node of an earlier map did.
-spec fn VersionedMap.has_same_contents(
-  self,
-  before: VersionedMap<K, V>,
-  id: NodeId,
-  earlier_id: NodeId,
-) -> Bool {
-  @revisions.stored(id) is some(now)
-    and before.revisions.stored(earlier_id) is some(earlier)
-    and identical(now.key, earlier.key)
-    and identical(now.value, earlier.value)
 }
 
 // The key of the revision in a node.

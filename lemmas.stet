@@ -33,18 +33,7 @@ proof fn same_revisions_give_same_entries<K: Owned, V: Owned>(
   other: VersionedMap<K, V>,
   other_version: Int,
 ) {
-  require identical(map.order, other.order)
-  require every id: NodeId {
-    map.sees(version, id) == other.sees(other_version, id)
-      and if map.sees(version, id) {
-        map.revisions.stored(id) is some(now)
-          and other.revisions.stored(id) is some(earlier)
-          and identical(now.key, earlier.key)
-          and identical(now.value, earlier.value)
-          and now.lifetime.first == earlier.lifetime.first
-      }
-  }
-
+  require map.has_same_order(other), map.sees_same_revisions(version, other, other_version)
   claim if map.is_ordered() { map.has_same_entries(version, other, other_version) }
   claim if map.is_ordered() { map.has_same_puts(version, other, other_version) }
 
