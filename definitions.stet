@@ -157,8 +157,7 @@ spec fn VersionedMap.node_in(self, version: Int, key: K) -> NodeId? {
 
 // A key's spelling and value in a version.
 pub spec fn VersionedMap.entry_in(self, version: Int, key: K) -> (K, V)? {
-  revision = try @revisions.stored(try @node_in(version, key))
-  (revision.key, revision.value)
+  @entry_at(try @node_in(version, key))
 }
 
 pub spec fn VersionedMap.value_in(self, version: Int, key: K) -> V? {
@@ -220,16 +219,16 @@ pub spec fn VersionedMap.has_same_puts(
   }
 }
 
-// Whether the present version now has this entry for one key, as its own put, and what an earlier
-// map's present version had for all the others.
-spec fn VersionedMap.changed_only(
+// Whether the present version now has this entry for one key, from its own put or edit, and what an
+// earlier map's present version had for all the others.
+spec fn VersionedMap.wrote_only(
   self,
   before: VersionedMap<K, V>,
-  changed: K,
+  written: K,
   entry: (K, V)?,
 ) -> Bool {
   every key: K {
-    if @order.of(changed, key) == 0 {
+    if @order.of(written, key) == 0 {
       identical(@entry_in(@version, key), entry)
         and @put_version(@version, key) == if entry is none { none } else { some(@version) }
     } else {
@@ -237,12 +236,6 @@ spec fn VersionedMap.changed_only(
         and @put_version(@version, key) == before.put_version(before.version, key)
     }
   }
-}
-
-// Whether the present now has a node's key and value, and what it had for all the other keys.
-spec fn VersionedMap.changed_only_to(self, before: VersionedMap<K, V>, id: NodeId) -> Bool {
-  @revisions.stored(id) is some(revision)
-    and @changed_only(before, revision.key, (revision.key, revision.value))
 }
 
 // Whether a node has a revision that began in the present version.
@@ -268,6 +261,12 @@ spec fn VersionedMap.key_at(self, id: NodeId) -> K {
   require @revisions.has(id)
 
   (@revisions.stored(id) else never).key
+}
+
+// The key and the value of the revision in a node, if it has one.
+spec fn VersionedMap.entry_at(self, id: NodeId) -> (K, V)? {
+  revision = try @revisions.stored(id)
+  (revision.key, revision.value)
 }
 
 // The keys of the present version, in no particular order.

@@ -28,7 +28,7 @@ pub fn VersionedMap.edit_value<K: Owned + Copy, V: Owned + Copy>(
 
   // The key keeps its spelling, and counts as put by the new version. No other key changes.
   claim if succeeds and @is_ordered() and found is some(entry) {
-    @value_in(@version, key) is some(value) and @changed_only(old self, key, (entry.0, value))
+    @value_in(@version, key) is some(value) and @wrote_only(old self, key, (entry.0, value))
   }
 
   // No earlier snapshot sees the edit.
@@ -58,7 +58,7 @@ fn VersionedMap.start_edit<K: Owned + Copy, V: Owned + Copy>(edit self, key: K) 
   }
 
   claim if succeeds and @is_ordered() and result is some(id) {
-    @node_in(@version, key) == id and @changed_only(old self, key, found)
+    @node_in(@version, key) == id and @wrote_only(old self, key, found)
   } by {
     keys_are_unique(self, @version)
   }
@@ -87,7 +87,7 @@ fn VersionedMap.renew<K: Owned + Copy, V: Owned + Copy>(edit self, gap: Gap, id:
   proved require if @is_ordered() { @is_gap_for(gap, @version, @key_at(id)) }
   claim @keeps_pinned_versions(old self) and @is_new(result)
   claim @has_same_contents(old self, result, id)
-  claim if @is_ordered() { @changed_only_to(old self, result) }
+  claim if @is_ordered() { @wrote_only(old self, @key_at(result), @entry_at(result)) }
 
   if not @retire(gap, id) {
     @redate(gap, id)
@@ -103,7 +103,7 @@ fn VersionedMap.change_value(edit self, id: NodeId, change: fn(edit V)) {
   proved require @is_present_unpinned() and @is_new(id)
   claim @keeps_pinned_versions(old self) and @is_new(id)
   claim identical(@key_at(id), (old self).key_at(id))
-  claim if @is_ordered() { @changed_only_to(old self, id) } by {
+  claim if @is_ordered() { @wrote_only(old self, @key_at(id), @entry_at(id)) } by {
     keys_are_unique(self, @version)
     keys_are_unique(old self, @version)
   }

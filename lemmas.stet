@@ -48,8 +48,8 @@ proof fn ending_a_revision_deletes_its_key<K: Owned, V: Owned>(
 ) {
   require map.is_ordered(), map.has_same_order(before), map.version == before.version
   require before.sees(map.version, id), not map.sees(map.version, id)
-  require map.revisions.changed_only(before.revisions, id)
-  claim map.changed_only(before, before.key_at(id), none)
+  require map.revisions.keeps_other_items(before.revisions, id)
+  claim map.wrote_only(before, before.key_at(id), none)
 
   keys_are_unique(map, map.version)
   keys_are_unique(before, map.version)

@@ -154,7 +154,7 @@ internal fn Nodes.add(edit self, take item: T) -> NodeId {
   claim @used_count() == (old self).used_count() + 1
   claim result != head and (old self).stored(result) is none
   claim identical(@stored(result), some(old item))
-  claim @changed_only(old self, result)
+  claim @keeps_other_nodes(old self, result)
 
   id = @vacant.pop() else @add_slot()
   @slots[id].item = item
@@ -164,7 +164,7 @@ internal fn Nodes.add(edit self, take item: T) -> NodeId {
 // Drops a node's item, so that the node can be reused.
 pub fn Nodes.free(edit self, id: NodeId) {
   require @slots[id].item is not none
-  claim @stored(id) is none and @changed_only(old self, id)
+  claim @stored(id) is none and @keeps_other_nodes(old self, id)
   claim @used_count() == (old self).used_count() - 1
 
   @slots[id].item = none
@@ -254,7 +254,7 @@ pub spec fn Nodes.has_same_stamps(self, before: Nodes<T>) -> Bool {
 }
 
 // Whether every node, other than the one with this id, is as it was.
-pub spec fn Nodes.changed_only(self, before: Nodes<T>, id: NodeId) -> Bool {
+pub spec fn Nodes.keeps_other_nodes(self, before: Nodes<T>, id: NodeId) -> Bool {
   every other: NodeId {
     if other != id {
       identical(@stored(other), before.stored(other))

@@ -216,7 +216,7 @@ internal fn SkipList.insert(edit self, gap: Gap, take item: T, now: Int) -> Node
   proved require @is_gap(gap) and @size < nodes.max_items and @has_no_change_after(now)
   claim @size == old @size + 1
   claim (old self).stored(result) is none and identical(@stored(result), some(old item))
-  claim @changed_only(old self, result) and @has_new_time(old self, result, now)
+  claim @keeps_other_items(old self, result) and @has_new_time(old self, result, now)
   claim @rank(result) == (old self).place(gap) + 1
   claim every id: NodeId {
     rank = (old self).rank(id)
@@ -321,7 +321,7 @@ internal fn SkipList.remove(edit self, id: NodeId) {
   proved require @has(id)
   claim never panics
   claim terminates
-  claim @stored(id) is none and @changed_only(old self, id)
+  claim @stored(id) is none and @keeps_other_items(old self, id)
   claim every other: NodeId {
     rank = (old self).rank(other)
     other == id or @rank(other) == if rank > (old self).rank(id) { rank - 1 } else { rank }
@@ -413,7 +413,7 @@ pub spec fn SkipList.stored(self, id: NodeId) -> T? { @nodes.stored(id) }
 pub spec fn SkipList.has(self, id: NodeId) -> Bool { @stored(id) is not none }
 
 // Whether every item, other than the one with this id, is as it was.
-pub spec fn SkipList.changed_only(self, before: SkipList<T>, id: NodeId) -> Bool {
+pub spec fn SkipList.keeps_other_items(self, before: SkipList<T>, id: NodeId) -> Bool {
   every other: NodeId {
     other == id or identical(@stored(other), before.stored(other))
   }

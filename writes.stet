@@ -34,7 +34,7 @@ fn VersionedMap.put(edit self, take key: K, take value: V) {
   proved require @is_present_unpinned() and @revisions.size < @capacity
   claim @revisions.size <= old @revisions.size + 1
   claim @keeps_pinned_versions(old self)
-  claim if @is_ordered() { @changed_only(old self, old key, (old key, old value)) }
+  claim if @is_ordered() { @wrote_only(old self, old key, (old key, old value)) }
 
   gap = @find_gap(@version, key)
   if @revision_after(gap, @version, key) is some(id) and not @retire(gap, id) {
@@ -48,7 +48,7 @@ fn VersionedMap.put(edit self, take key: K, take value: V) {
 fn VersionedMap.delete(edit self, key: K) {
   proved require @is_present_unpinned()
   claim @keeps_pinned_versions(old self)
-  claim if @is_ordered() { @changed_only(old self, key, none) }
+  claim if @is_ordered() { @wrote_only(old self, key, none) }
 
   gap = @find_gap(@version, key)
   id = @revision_after(gap, @version, key) else return
@@ -69,7 +69,7 @@ fn VersionedMap.retire(edit self, gap: Gap, id: NodeId) -> Bool {
     if (old self).is_gap_for(gap, @version, key) { @is_gap_for(gap, @version, key) }
   }
 
-  claim if result and @is_ordered() { @changed_only(old self, (old self).key_at(id), none) } by {
+  claim if result and @is_ordered() { @wrote_only(old self, (old self).key_at(id), none) } by {
     ending_a_revision_deletes_its_key(self, old self, id)
   }
 
@@ -95,7 +95,7 @@ fn VersionedMap.insert(edit self, gap: Gap, take key: K, take value: V) -> NodeI
     and identical(revision.key, old key)
     and identical(revision.value, old value)
     and revision.lifetime == Lifetime { first: @version, end: open_end }
-  claim if @is_ordered() { @changed_only(old self, old key, (old key, old value)) } by {
+  claim if @is_ordered() { @wrote_only(old self, old key, (old key, old value)) } by {
     keys_are_unique(old self, @version)
   }
 
@@ -114,7 +114,7 @@ fn VersionedMap.redate(edit self, gap: Gap, id: NodeId) {
   proved require @revisions.is_gap(gap) and @revisions.following(gap) == id
   claim @revisions.size == old @revisions.size
   claim @keeps_pinned_versions(old self) and @is_new(id) and @has_same_contents(old self, id, id)
-  claim if @is_ordered() { @changed_only_to(old self, id) } by {
+  claim if @is_ordered() { @wrote_only(old self, @key_at(id), @entry_at(id)) } by {
     keys_are_unique(self, @version)
     keys_are_unique(old self, @version)
   }
@@ -128,7 +128,7 @@ fn VersionedMap.overwrite(edit self, id: NodeId, take key: K, take value: V) {
   proved require @is_present_unpinned() and @is_new(id) and @order.of(@key_at(id), key) == 0
   claim @revisions.size == old @revisions.size
   claim @keeps_pinned_versions(old self)
-  claim if @is_ordered() { @changed_only(old self, old key, (old key, old value)) } by {
+  claim if @is_ordered() { @wrote_only(old self, old key, (old key, old value)) } by {
     keys_are_unique(self, @version)
     keys_are_unique(old self, @version)
   }
@@ -142,7 +142,7 @@ fn VersionedMap.overwrite(edit self, id: NodeId, take key: K, take value: V) {
 fn VersionedMap.discard(edit self, id: NodeId) {
   proved require @is_only_in_present(id)
   claim @keeps_pinned_versions(old self)
-  claim if @is_ordered() { @changed_only(old self, (old self).key_at(id), none) } by {
+  claim if @is_ordered() { @wrote_only(old self, (old self).key_at(id), none) } by {
     keys_are_unique(self, @version)
   }
 
