@@ -3,8 +3,9 @@
 
 part of mvmap
 
-// A key that has changed, with its values in the first and second snapshots, all borrowed from the
-// map. At least one value is there. The key is spelled as in the second snapshot, if that has it.
+// One row of a listing: a key that has changed, with its values in the first and second snapshots,
+// all borrowed from the map. At least one value is there. The key is spelled as in the second
+// snapshot, if that has it.
 pub data Difference<K: Owned, V: Owned> { key: read K, before: read V?, after: read V? }
 
 // A place in a listing of changes. A copy of it goes on from the same place by itself.
@@ -42,7 +43,7 @@ pub fn VersionedMap.changes(
   ChangeCursor { first, second, position: :starting_at(low), high }
 }
 
-// Returns the next change, or none at the end of the range. Pass the map that made the cursor.
+// Returns the next row, or none at the end of the range. Pass the map that made the cursor.
 pub fn ChangeCursor.next<K: Owned, V: Owned>(
   edit self,
   map: VersionedMap<K, V>,
@@ -59,24 +60,23 @@ pub fn ChangeCursor.next<K: Owned, V: Owned>(
   claim if map.is_ordered() and (old self).rests_on(map) { @rests_on(map) }
 
   // It yields a key's values in the two snapshots, spelled as in the second if that has it.
-  claim if succeeds and map.is_ordered() and (old self).rests_on(map) and result is some(change) {
-    before = map.entry_in(@first.version, change.key)
-    after = map.entry_in(@second.version, change.key)
-    identical(change.before, map.value_in(@first.version, change.key))
-      and identical(change.after, map.value_in(@second.version, change.key))
+  claim if succeeds and map.is_ordered() and (old self).rests_on(map) and result is some(row) {
+    before = map.entry_in(@first.version, row.key)
+    after = map.entry_in(@second.version, row.key)
+    identical(row.before, map.value_in(@first.version, row.key))
+      and identical(row.after, map.value_in(@second.version, row.key))
       and (after else before) is some(entry)
-      and identical(change.key, entry.0)
+      and identical(row.key, entry.0)
   } by {
     keys_are_unique(map, @first.version)
     keys_are_unique(map, @second.version)
   }
 
   // That's the first of the changed keys that are ahead of it, and it moves just past that.
-  claim if succeeds and map.is_ordered() and (old self).rests_on(map) and result is some(change) {
-    (old self).has_left(map, change.key) and every key: K {
-      (if (old self).has_left(map, key) { map.compare(change.key, key) <= 0 })
-        and @is_ahead(map, key)
-          == ((old self).is_ahead(map, key) and map.compare(change.key, key) < 0)
+  claim if succeeds and map.is_ordered() and (old self).rests_on(map) and result is some(row) {
+    (old self).has_left(map, row.key) and every key: K {
+      (if (old self).has_left(map, key) { map.compare(row.key, key) <= 0 })
+        and @is_ahead(map, key) == ((old self).is_ahead(map, key) and map.compare(row.key, key) < 0)
     }
   }
 
@@ -89,7 +89,7 @@ pub fn ChangeCursor.next<K: Owned, V: Owned>(
 
   map.pins.check(@first)
   map.pins.check(@second)
-  id = @next_changed(map) else {
+  id = @next_seen_by_one(map) else {
     @position = :finished
     return none
   }
@@ -110,18 +110,18 @@ fn ChangeCursor.older_version(self) -> Version { min(@first.version, @second.ver
 
 // Finds the next revision in the range that just one of the snapshots sees. Such a revision began
 // or ended after the older version, so the skip list won't pass over it.
-fn ChangeCursor.next_changed<K: Owned, V: Owned>(self, map: VersionedMap<K, V>) -> NodeId? {
+fn ChangeCursor.next_seen_by_one<K: Owned, V: Owned>(self, map: VersionedMap<K, V>) -> NodeId? {
   proved require @first.version <= map.version and @second.version <= map.version
-  claim if result is some(id) { @is_changed(map, id) }
+  claim if result is some(id) { @is_seen_by_one(map, id) }
   claim if map.is_ordered() and @rests_on(map) and result is some(id) {
     @has_left(map, map.key_at(id))
   } by {
-    changed_keys_have_changed_revisions(map, @first.version, @second.version)
+    changed_keys_have_different_revisions(map, @first.version, @second.version)
   }
 
   claim if map.is_ordered() and @rests_on(map) {
     every id: NodeId {
-      if @is_changed(map, id) and @is_ahead(map, map.key_at(id)) { map.is_from(id, result) }
+      if @is_seen_by_one(map, id) and @is_ahead(map, map.key_at(id)) { map.is_from(id, result) }
     }
   }
 
@@ -131,7 +131,7 @@ fn ChangeCursor.next_changed<K: Owned, V: Owned>(self, map: VersionedMap<K, V>) 
       if @has_left(map, key) { result is some(id) and map.compare(map.key_at(id), key) <= 0 }
     }
   } by {
-    changed_keys_have_changed_revisions(map, @first.version, @second.version)
+    changed_keys_have_different_revisions(map, @first.version, @second.version)
   }
 
   var candidate = match @position {
@@ -201,7 +201,7 @@ pub spec fn ChangeCursor.has_left<K: Owned, V: Owned>(
 }
 
 // Whether just one of the snapshots sees the revision in this node.
-spec fn ChangeCursor.is_changed<K: Owned, V: Owned>(
+spec fn ChangeCursor.is_seen_by_one<K: Owned, V: Owned>(
   self,
   map: VersionedMap<K, V>,
   id: NodeId,
@@ -216,7 +216,7 @@ spec fn ChangeCursor.has_skipped_none<K: Owned, V: Owned>(
   candidate: NodeId?,
 ) -> Bool {
   every id: NodeId {
-    if @is_changed(map, id) and map.is_within(map.key_at(id), :unbounded, @high) {
+    if @is_seen_by_one(map, id) and map.is_within(map.key_at(id), :unbounded, @high) {
       map.is_from(id, candidate) == @is_ahead(map, map.key_at(id))
     }
   }

@@ -80,9 +80,9 @@ test "a write at either end doesn't pay for the old values that are kept there" 
   put_edit_and_delete(edit map, each(0, 1000, 1002, 1998), limit: 120)
 }
 
-// Counts a listing's changes, and checks how many links and stamps it reads. It only gets to a
+// Counts a listing's rows, and checks how many links and stamps it reads. It only gets to a
 // stored value by a link.
-fn count_changes(
+fn count_rows(
   map: VersionedMap<Int, Int>,
   first: Snapshot,
   second: Snapshot,
@@ -110,7 +110,7 @@ test "listing 10 changes among a million keys reads no more than 2,000 links and
     }))
 
     snapshot = map.snapshot()
-    expect count_changes(map, flushed, snapshot, limit: 2000) == 10
+    expect count_rows(map, flushed, snapshot, limit: 2000) == 10
     map.release(flushed)
     flushed = snapshot
   }
@@ -127,7 +127,7 @@ test "a listing doesn't pay for older history, for pruning or for deleting absen
   later = map.snapshot()
 
   (first, second) = each((earlier, later), (later, earlier))
-  expect count_changes(map, first, second, limit: 250) == 1
+  expect count_rows(map, first, second, limit: 250) == 1
 }
 
 test "a listing finds a few edits among many keys, and doesn't pay for the others" {
@@ -135,14 +135,14 @@ test "a listing finds a few edits among many keys, and doesn't pay for the other
   first = map.snapshot()
   for key in [1000, 4000, 7000, 4000] { _ = map.edit_value(key, value => value += 1) }
   second = map.snapshot()
-  expect count_changes(map, first, second, limit: 750) == 3
+  expect count_rows(map, first, second, limit: 750) == 3
 }
 
 test "a listing doesn't pay for writes beyond its range" {
   var map = even_keys(4096, seed: 1)
   snapshot = map.snapshot()
   map.apply(List.filled_by(4096, n => :put(2 * n, 1)))
-  expect count_changes(map, snapshot, snapshot, limit: 250, high: :exclusive(20)) == 0
+  expect count_rows(map, snapshot, snapshot, limit: 250, high: :exclusive(20)) == 0
 }
 
 test "keys that come and go between two snapshots leave nothing behind" {
@@ -156,5 +156,5 @@ test "keys that come and go between two snapshots leave nothing behind" {
   map.apply([:delete(11_000)])
   second = map.snapshot()
   expect sizes[0] == sizes[1] and map.stored_count() == 200
-  expect count_changes(map, first, second, limit: 5000) == 100
+  expect count_rows(map, first, second, limit: 5000) == 100
 }

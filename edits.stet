@@ -34,7 +34,7 @@ pub fn VersionedMap.edit_value<K: Owned + Copy, V: Owned + Copy>(
   // No earlier snapshot sees the edit.
   claim @keeps_pinned_versions(old self)
 
-  @change_value(try @start_edit(key), change)
+  @edit_revision(try @start_edit(key), change)
   @version
 }
 
@@ -99,7 +99,7 @@ fn VersionedMap.renew<K: Owned + Copy, V: Owned + Copy>(edit self, gap: Gap, id:
 }
 
 // Hands the caller's function the value of a revision that began in the new version.
-fn VersionedMap.change_value(edit self, id: NodeId, change: fn(edit V)) {
+fn VersionedMap.edit_revision(edit self, id: NodeId, editor: fn(edit V)) {
   proved require @is_present_unpinned() and @is_new(id)
   claim @keeps_pinned_versions(old self) and @is_new(id)
   claim identical(@key_at(id), (old self).key_at(id))
@@ -108,5 +108,5 @@ fn VersionedMap.change_value(edit self, id: NodeId, change: fn(edit V)) {
     keys_are_unique(old self, @version)
   }
 
-  change(edit @revisions.item(id).value)
+  editor(edit @revisions.item(id).value)
 }

@@ -56,7 +56,7 @@ proof fn ending_a_revision_deletes_its_key<K: Owned, V: Owned>(
 }
 
 // A key has changed between two versions just when they don't see the same revision of it.
-proof fn changed_keys_have_changed_revisions<K: Owned, V: Owned>(
+proof fn changed_keys_have_different_revisions<K: Owned, V: Owned>(
   map: VersionedMap<K, V>,
   first: Int,
   second: Int,

@@ -3,6 +3,9 @@
 //
 // Each value that a key has had is a revision, with its own node in a skip list and the range of
 // versions that see it. A write ends one revision's lifetime and starts another's.
+//
+// In this code, a change is a put or a delete in a batch, and a write is a change or an edit. A
+// listing yields rows.
 
 pub module
 
@@ -182,7 +185,7 @@ pub fn VersionedMap.apply(edit self, take batch: List<Change<K, V>>) -> ignorabl
     }
   }
 
-  // Each put counts as a change, even of an equal value, and a key that's left alone doesn't.
+  // A listing sees each put, even of an equal value, and no key that's left alone.
   claim if succeeds and @is_ordered() {
     every key: K {
       @put_version(@version, key) == (old self).put_version_after(old batch, key)

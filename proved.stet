@@ -135,7 +135,7 @@ spec fn is_ascending(map: Numbers, entries: [(Int, Int)]) -> Bool {
   }
 }
 
-// A change that a listing yielded.
+// A copy of a Difference that a listing yielded.
 pub data Row { key: Int, before: Int?, after: Int? }
 
 // A listing yields each key in its range that differs between its two versions, once and in order,
@@ -154,7 +154,7 @@ pub fn list_while_calling(
   proved require original.is_ordered() and original.is_live(first) and original.is_live(second)
   claim succeeds and are_ascending(original, result)
   claim succeeds and every row in result {
-    original.is_within(row.key, low, high) and is_change(original, first, second, row)
+    original.is_within(row.key, low, high) and is_right_row(original, first, second, row)
   }
 
   claim succeeds and every key: Int {
@@ -191,7 +191,7 @@ pub fn list_while_calling(
       and map.has_same_puts(second.version, original, second.version)
     invariant are_ascending(original, rows)
     invariant every row in rows {
-      original.is_within(row.key, low, high) and is_change(original, first, second, row)
+      original.is_within(row.key, low, high) and is_right_row(original, first, second, row)
     }
 
     // The cursor is past all of those rows, and past no other that it has to yield.
@@ -213,8 +213,8 @@ pub fn list_while_calling(
     }
 
     proof kept_versions_list_the_same(map, before, first.version, second.version)
-    change = cursor.next(map) else return rows
-    rows.push(Row { key: change.key, before: change.before, after: change.after })
+    found = cursor.next(map) else return rows
+    rows.push(Row { key: found.key, before: found.before, after: found.after })
   }
 }
 
@@ -230,7 +230,7 @@ fn call_while_both_pinned(edit map: Numbers, first: Snapshot, second: Snapshot, 
   }
 }
 
-// What a listing counts as a change. A key that a batch names has changed since an earlier snapshot
+// Which keys a listing yields. A key that a batch names has changed since an earlier snapshot
 // unless neither version has it. Any other key has changed only if it had before the batch.
 pub fn apply_after_snapshot(
   edit map: Numbers,
@@ -308,7 +308,7 @@ pub fn take_listing_step(edit cursor: ChangeCursor<Int>, map: Numbers) {
 }
 
 // Whether a row gives a changed key's two values, spelled as in the second version if that has it.
-spec fn is_change(map: Numbers, first: Snapshot, second: Snapshot, row: Row) -> Bool {
+spec fn is_right_row(map: Numbers, first: Snapshot, second: Snapshot, row: Row) -> Bool {
   map.has_changed(first.version, second.version, row.key)
     and row.before == map.value_in(first.version, row.key)
     and row.after == map.value_in(second.version, row.key)

@@ -39,8 +39,8 @@ fn report_one_tick(edit towns: Towns, origin: Text, destination: Text) {
   Console.print("Changes in version {after.version}")
 
   var cursor = towns.changes(before, after)
-  while cursor.next(towns) is some(change) {
-    Console.print("  {change.key}: from {change.before else 0} to {change.after else 0}")
+  while cursor.next(towns) is some(row) {
+    Console.print("  {row.key}: from {row.before else 0} to {row.after else 0}")
   }
 
   towns.release(before)

@@ -29,7 +29,7 @@ fn main() {
   var cursor = readings.scan(snapshot)
   while cursor.next(readings) is some(entry) { Console.print(entry.value) }
   var changes = readings.changes(empty, snapshot)
-  while changes.next(readings) is some(change) { Console.print("{change.key}") }
+  while changes.next(readings) is some(row) { Console.print("{row.key}") }
   readings.release(snapshot)
   readings.prune()
 }

@@ -60,8 +60,8 @@ fn lists(
 ) -> Bool {
   var cursor = map.changes(first, second)
   for n in 0..count {
-    change = cursor.next(map) else return false
-    row: Row = (change.key, change.before, change.after)
+    found = cursor.next(map) else return false
+    row: Row = (found.key, found.before, found.after)
     if row != row_at(n) { return false }
   }
 

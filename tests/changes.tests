@@ -156,8 +156,8 @@ test "listed keys and values needn't be copyable or comparable" {
   t = map.snapshot()
 
   var cursor = map.changes(s, t, :inclusive(Ticket { number: 1 }))
-  change = try cursor.next(map)
-  expect change.key.number == 1 and change.before?.number == 10 and change.after?.number == 11
+  row = try cursor.next(map)
+  expect row.key.number == 1 and row.before?.number == 10 and row.after?.number == 11
 }
 
 test "a value that's none is told apart from a key that isn't there" (seed: Int) {

@@ -96,8 +96,8 @@ test "a listing counts an edit as a change, even if it changed nothing" {
   second = map.snapshot()
 
   var cursor = map.changes(first, second)
-  change = try cursor.next(map)
-  expect change.key == "b" and change.before == 2 and change.after == 2 + added
+  row = try cursor.next(map)
+  expect row.key == "b" and row.before == 2 and row.after == 2 + added
   expect cursor.next(map) is none
 }
 

@@ -198,9 +198,9 @@ fn Trial.list(edit self, first: Size, second: Size, low: End, high: End) {
   @listings.push(Listing { cursor, first, second, remaining })
 }
 
-fn row_of(change: mvmap.Difference<Int, Int>) -> Row { (change.key, change.before, change.after) }
+fn row_of(found: mvmap.Difference<Int, Int>) -> Row { (found.key, found.before, found.after) }
 
-// Takes one step of a listing, and says whether it yielded a change.
+// Takes one step of a listing, and says whether it yielded a row.
 fn Trial.advance_listing(edit self, at: Size) -> Bool {
   edit listing = @listings[at]
   if @readers[listing.first].is_released or @readers[listing.second].is_released {

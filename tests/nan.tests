@@ -118,7 +118,7 @@ fn expect_entries(map: VersionedMap<Pair, Int>, snapshot: Snapshot, entries: Ent
   expect scanned == entries.sorted()
 }
 
-// What a listing's changes make of a plain list of entries.
+// What a listing's rows make of a plain list of entries.
 fn replayed(
   map: VersionedMap<Pair, Int>,
   first: Snapshot,
@@ -126,10 +126,8 @@ fn replayed(
   entries: Entries,
 ) -> Entries {
   var cursor = map.changes(first, second), batch = List<Change<Pair, Int>>()
-  while cursor.next(map) is some(change) {
-    batch.push(
-      if change.after is some(value) { :put(change.key, value) } else { :delete(change.key) }
-    )
+  while cursor.next(map) is some(row) {
+    batch.push(if row.after is some(value) { :put(row.key, value) } else { :delete(row.key) })
   }
 
   entries_after(entries, batch)
