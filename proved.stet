@@ -34,15 +34,24 @@ pub fn release_then_call(edit map: Numbers, snapshot: Snapshot, calls: [Call]) {
   for call in calls { make_call(edit map, call) }
 }
 
-// A snapshot sees the same keys and values, whatever is done to the map short of releasing it.
-pub fn call_while_pinned(edit map: Numbers, snapshot: Snapshot, calls: [Call]) {
-  proved require map.is_live(snapshot)
-  claim map.is_live(snapshot) and map.keeps_version(old map, snapshot.version)
+// Snapshots see the same keys and values, whatever is done to the map short of releasing them.
+pub fn call_while_pinned(edit map: Numbers, pinned: [Snapshot], calls: [Call]) {
+  proved require every snapshot in pinned { map.is_live(snapshot) }
+  claim every snapshot in pinned {
+    map.is_live(snapshot) and map.keeps_version(old map, snapshot.version)
+  }
+
   claim map.has_same_order(old map)
 
   for call in calls {
-    if call is :release(other) and other == snapshot { continue }
+    if call is :release(snapshot) and pinned.has(snapshot) { continue }
     make_call(edit map, call)
+  }
+}
+
+spec fn is_ascending(map: Numbers, keys: [Int]) -> Bool {
+  every j in 0..keys.size {
+    every i in 0..j { map.compare(keys[i], keys[j]) < 0 }
   }
 }
 
@@ -52,7 +61,7 @@ pub fn look_up_later(edit map: Numbers, calls: [Call], key: Int) -> Int? {
     and if (old map).is_ordered() { result == (old map).value_in(old map.version, key) }
 
   snapshot = map.snapshot()
-  call_while_pinned(edit map, snapshot, calls)
+  call_while_pinned(edit map, [snapshot], calls)
   proof kept_version_reads_the_same(map, old map, snapshot.version)
   map.get_at(snapshot, key)
 }
@@ -69,7 +78,7 @@ pub fn scan_while_calling(
   spec original = old map
 
   proved require original.is_ordered()
-  claim succeeds and is_ascending(original, result)
+  claim succeeds and is_ascending(original, result.map(entry => entry.0))
   claim succeeds and every entry in result {
     original.is_within(entry.0, low, high) and original.entry_in(original.version, entry.0) == entry
   }
@@ -82,7 +91,7 @@ pub fn scan_while_calling(
   }
 
   snapshot = map.snapshot()
-  call_while_pinned(edit map, snapshot, first_calls)
+  call_while_pinned(edit map, [snapshot], first_calls)
   proof kept_version_reads_the_same(map, original, snapshot.version)
   var cursor = map.scan(snapshot, low, high), entries = List<(Int, Int)>()
   loop {
@@ -91,7 +100,7 @@ pub fn scan_while_calling(
       and map.has_same_entries(snapshot.version, original, original.version)
 
     // The entries so far are in order.
-    invariant is_ascending(original, entries)
+    invariant is_ascending(original, entries.map(entry => entry.0))
 
     // Each is one of the copy's, and in the range.
     invariant every entry in entries {
@@ -113,7 +122,10 @@ pub fn scan_while_calling(
     }
 
     spec before = map
-    if later_calls.get(entries.size) is some(calls) { call_while_pinned(edit map, snapshot, calls) }
+    if later_calls.get(entries.size) is some(calls) {
+      call_while_pinned(edit map, [snapshot], calls)
+    }
+
     proof kept_version_reads_the_same(map, before, snapshot.version)
     entry = cursor.next(map) else return entries
     entries.push((entry.key, entry.value))
@@ -127,12 +139,6 @@ pub fn take_step(edit cursor: Cursor<Int>, map: Numbers) {
   claim never panics
 
   _ = cursor.next(map)
-}
-
-spec fn is_ascending(map: Numbers, entries: [(Int, Int)]) -> Bool {
-  every j in 0..entries.size {
-    every i in 0..j { map.compare(entries[i].0, entries[j].0) < 0 }
-  }
 }
 
 // A copy of a Difference that a listing yielded.
@@ -152,7 +158,7 @@ pub fn list_while_calling(
   spec original = old map
 
   proved require original.is_ordered() and original.is_live(first) and original.is_live(second)
-  claim succeeds and are_ascending(original, result)
+  claim succeeds and is_ascending(original, result.map(row => row.key))
   claim succeeds and every row in result {
     original.is_within(row.key, low, high) and is_right_row(original, first, second, row)
   }
@@ -179,7 +185,7 @@ pub fn list_while_calling(
     unchanged_keys_read_the_same(original, first.version, second.version)
   }
 
-  call_while_both_pinned(edit map, first, second, first_calls)
+  call_while_pinned(edit map, [first, second], first_calls)
   proof kept_versions_list_the_same(map, original, first.version, second.version)
   var cursor = map.changes(first, second, low, high), rows = List<Row>()
   loop {
@@ -189,7 +195,7 @@ pub fn list_while_calling(
       and map.has_same_entries(second.version, original, second.version)
     invariant map.has_same_puts(first.version, original, first.version)
       and map.has_same_puts(second.version, original, second.version)
-    invariant are_ascending(original, rows)
+    invariant is_ascending(original, rows.map(row => row.key))
     invariant every row in rows {
       original.is_within(row.key, low, high) and is_right_row(original, first, second, row)
     }
@@ -209,24 +215,12 @@ pub fn list_while_calling(
 
     spec before = map
     if later_calls.get(rows.size) is some(calls) {
-      call_while_both_pinned(edit map, first, second, calls)
+      call_while_pinned(edit map, [first, second], calls)
     }
 
     proof kept_versions_list_the_same(map, before, first.version, second.version)
     found = cursor.next(map) else return rows
     rows.push(Row { key: found.key, before: found.before, after: found.after })
-  }
-}
-
-fn call_while_both_pinned(edit map: Numbers, first: Snapshot, second: Snapshot, calls: [Call]) {
-  proved require map.is_live(first) and map.is_live(second)
-  claim map.is_live(first) and map.keeps_version(old map, first.version)
-  claim map.is_live(second) and map.keeps_version(old map, second.version)
-  claim map.has_same_order(old map)
-
-  for call in calls {
-    if call is :release(other) and (other == first or other == second) { continue }
-    make_call(edit map, call)
   }
 }
 
@@ -319,12 +313,6 @@ spec fn is_right_row(map: Numbers, first: Snapshot, second: Snapshot, row: Row) 
 
 spec fn is_listed(map: Numbers, rows: [Row], key: Int) -> Bool {
   any row in rows { map.compare(row.key, key) == 0 }
-}
-
-spec fn are_ascending(map: Numbers, rows: [Row]) -> Bool {
-  every j in 0..rows.size {
-    every i in 0..j { map.compare(rows[i].key, rows[j].key) < 0 }
-  }
 }
 
 // Pruning doesn't change what a lookup in the present gives.
