@@ -8,6 +8,8 @@ import ./nodes
 
 pub type Numbers = VersionedMap<Int, Int>
 
+// Any calls, and what they leave of a snapshot.
+
 // Every call that changes a map.
 pub type Call =
   | apply(List<Change<Int, Int>>)
@@ -49,12 +51,6 @@ pub fn call_while_pinned(edit map: Numbers, pinned: [Snapshot], calls: [Call]) {
   }
 }
 
-spec fn is_ascending(map: Numbers, keys: [Int]) -> Bool {
-  every j in 0..keys.size {
-    every i in 0..j { map.compare(keys[i], keys[j]) < 0 }
-  }
-}
-
 // A lookup in a snapshot gives what a copy of the map would, whatever has been done since.
 pub fn look_up_later(edit map: Numbers, calls: [Call], key: Int) -> Int? {
   claim succeeds
@@ -64,6 +60,14 @@ pub fn look_up_later(edit map: Numbers, calls: [Call], key: Int) -> Int? {
   call_while_pinned(edit map, [snapshot], calls)
   proof kept_version_reads_the_same(map, old map, snapshot.version)
   map.get_at(snapshot, key)
+}
+
+// Scans.
+
+spec fn is_ascending(map: Numbers, keys: [Int]) -> Bool {
+  every j in 0..keys.size {
+    every i in 0..j { map.compare(keys[i], keys[j]) < 0 }
+  }
 }
 
 // A cursor yields what a copy of the map would, whatever is done before it starts and between its
@@ -141,8 +145,24 @@ pub fn take_step(edit cursor: Cursor<Int>, map: Numbers) {
   _ = cursor.next(map)
 }
 
+// Listings.
+
 // A copy of a Difference that a listing yielded.
 pub data Row { key: Int, before: Int?, after: Int? }
+
+// Whether a row gives a changed key's two values, spelled as in the second version if that has it.
+spec fn is_right_row(map: Numbers, first: Snapshot, second: Snapshot, row: Row) -> Bool {
+  map.has_changed(first.version, second.version, row.key)
+    and row.before == map.value_in(first.version, row.key)
+    and row.after == map.value_in(second.version, row.key)
+    and (map.entry_in(second.version, row.key) else map.entry_in(first.version, row.key))
+      is some(entry)
+    and entry.0 == row.key
+}
+
+spec fn is_listed(map: Numbers, rows: [Row], key: Int) -> Bool {
+  any row in rows { map.compare(row.key, key) == 0 }
+}
 
 // A listing yields each key in its range that differs between its two versions, once and in order,
 // and nothing else, whatever is done before it starts and between its steps.
@@ -224,6 +244,17 @@ pub fn list_while_calling(
   }
 }
 
+// A listing's step doesn't panic on the map that it came from, even once a snapshot is released.
+pub fn take_listing_step(edit cursor: ChangeCursor<Int>, map: Numbers) {
+  proved require if map.is_live(cursor.first) and map.is_live(cursor.second) {
+    cursor.rests_on(map)
+  }
+
+  claim never panics
+
+  _ = cursor.next(map)
+}
+
 // Which keys a listing yields. A key that a batch names has changed since an earlier snapshot
 // unless neither version has it. Any other key has changed only if it had before the batch.
 pub fn apply_after_snapshot(
@@ -268,6 +299,8 @@ proof fn named_keys_are_put_anew(map: Numbers, batch: [Change<Int, Int>], key: I
   if batch.size > 0 { named_keys_are_put_anew(map, batch[..batch.size - 1], key) }
 }
 
+// Edits.
+
 // An edit calls its function once if it makes a version, and otherwise never. The function is
 // handed the key's value, and the key then has what it left, which here can be anything at all.
 // Returns each value that the function was handed.
@@ -290,30 +323,7 @@ pub fn edit_to(edit map: Numbers, key: Int, made: Int) -> List<Int> {
   handed
 }
 
-// A listing's step doesn't panic on the map that it came from, even once a snapshot is released.
-pub fn take_listing_step(edit cursor: ChangeCursor<Int>, map: Numbers) {
-  proved require if map.is_live(cursor.first) and map.is_live(cursor.second) {
-    cursor.rests_on(map)
-  }
-
-  claim never panics
-
-  _ = cursor.next(map)
-}
-
-// Whether a row gives a changed key's two values, spelled as in the second version if that has it.
-spec fn is_right_row(map: Numbers, first: Snapshot, second: Snapshot, row: Row) -> Bool {
-  map.has_changed(first.version, second.version, row.key)
-    and row.before == map.value_in(first.version, row.key)
-    and row.after == map.value_in(second.version, row.key)
-    and (map.entry_in(second.version, row.key) else map.entry_in(first.version, row.key))
-      is some(entry)
-    and entry.0 == row.key
-}
-
-spec fn is_listed(map: Numbers, rows: [Row], key: Int) -> Bool {
-  any row in rows { map.compare(row.key, key) == 0 }
-}
+// Pruning.
 
 // Pruning doesn't change what a lookup in the present gives.
 pub fn prune_then_look_up(edit map: Numbers, limit: Size, key: Int) -> Int? {
@@ -330,6 +340,8 @@ pub fn prune_everything(edit map: Numbers) -> Size {
 
   map.prune()
 }
+
+// The natural order.
 
 // The laws above ask for a total order, and natural_order is one.
 pub fn natural_maps(seed: i128) -> (Numbers, VersionedMap<Text, Int>) {
