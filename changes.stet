@@ -1,5 +1,5 @@
-// Lists what changed between two snapshots. Each put makes a revision of its own, so a key has
-// changed just when one of the snapshots sees a revision of it that the other doesn't.
+// Lists what changed between two snapshots. Each put or edit makes a revision of its own, so a key
+// has changed just when one of the snapshots sees a revision of it that the other doesn't.
 
 part of mvmap
 
@@ -19,7 +19,7 @@ pub type ChangeCursor<K: Owned> {
 }
 
 // Starts a listing of the keys from `low` to `high`, in order, that just one of the snapshots has,
-// or that they have from different puts. Either snapshot may be the newer one.
+// or that they have from different puts or edits. Either snapshot may be the newer one.
 pub fn VersionedMap.changes(
   self,
   first: Snapshot,
@@ -164,7 +164,7 @@ fn VersionedMap.difference(self, key: NodeId, before: NodeId?, after: NodeId?) -
 
 // The claims above are written in terms of these definitions, which are never compiled.
 
-// Whether just one of two versions has a key, or they have it from different batches' puts.
+// Whether just one of two versions has a key, or they have it from different puts or edits.
 pub spec fn VersionedMap.has_changed(self, first: Int, second: Int, key: K) -> Bool {
   @put_version(first, key) != @put_version(second, key)
 }

@@ -68,7 +68,7 @@ spec fn VersionedMap.keeps_pinned_versions(self, before: VersionedMap<K, V>) -> 
   }
 }
 
-// This holds while a batch is making the present version.
+// This holds while a batch or an edit is making the present version.
 spec fn VersionedMap.is_present_unpinned(self) -> Bool {
   every snapshot: Snapshot {
     if @is_live(snapshot) { snapshot.version < @version }
@@ -164,7 +164,7 @@ pub spec fn VersionedMap.value_in(self, version: Int, key: K) -> V? {
   (try @entry_in(version, key)).1
 }
 
-// The version whose batch put the value that a key has in this version, if it has one.
+// The version that put or last edited the value that a key has in this version, if it has one.
 pub spec fn VersionedMap.put_version(self, version: Int, key: K) -> Int? {
   (try @revisions.stored(try @node_in(version, key))).lifetime.first
 }
@@ -207,7 +207,7 @@ pub spec fn VersionedMap.has_same_entries(
   }
 }
 
-// Whether a version has each key from the batch that an earlier map's version did.
+// Whether a version has each key from the put or the edit that an earlier map's version did.
 pub spec fn VersionedMap.has_same_puts(
   self,
   version: Int,

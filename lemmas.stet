@@ -1,4 +1,5 @@
-// Steps that several of the map's proofs share.
+// The map's lemmas. The private ones are steps in its own proofs. The public ones, at the end, are
+// laws that a user's proofs can call.
 
 part of mvmap
 
@@ -85,6 +86,8 @@ proof fn changed_keys_have_different_revisions<K: Owned, V: Owned>(
     }
   }
 }
+
+// The laws for users. proved.stet calls some of them too.
 
 // A key that hasn't changed between two versions has the same spelling and value in both.
 pub proof fn unchanged_keys_read_the_same<K: Owned, V: Owned>(

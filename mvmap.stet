@@ -1,5 +1,5 @@
-// An ordered map that remembers its past. Each batch of puts and deletes makes one new version,
-// and a snapshot pins a version for reading until it's released.
+// An ordered map that remembers its past. Each batch of puts and deletes makes one new version, as
+// does each edit of a value, and a snapshot pins a version for reading until it's released.
 //
 // Each value that a key has had is a revision, with its own node in a skip list and the range of
 // versions that see it. A write ends one revision's lifetime and starts another's.
@@ -40,7 +40,7 @@ UnorderedKey is Shown {
   }
 }
 
-// The end of a lifetime that hasn't ended yet. At a batch a nanosecond, it's 292 years away.
+// The end of a lifetime that hasn't ended yet. At a version a nanosecond, it's 292 years away.
 const open_end: Version = Int.max_value()
 
 type Revision<K: Owned, V: Owned> { key: K, value: V, lifetime: Lifetime }

@@ -7,7 +7,7 @@
 import sorted { SortedMap }
 import ./nodes { NodeId }
 
-// A new map is at version 0, and each batch adds one.
+// A new map is at version 0, and each batch or edit adds one.
 pub type Version = Int where it >= 0
 
 // Pins one version of a map until it's released. A copy of a snapshot is the same snapshot, so
