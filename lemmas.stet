@@ -54,6 +54,16 @@ proof fn ending_a_revision_deletes_its_key<K: Owned, V: Owned>(
 
   keys_are_unique(map, map.version)
   keys_are_unique(before, map.version)
+
+  // Every other key is still in the node where it was.
+  prove every key: K {
+    map.node_in(map.version, key)
+      == if map.compare(before.key_at(id), key) == 0 {
+        none
+      } else {
+        before.node_in(map.version, key)
+      }
+  }
 }
 
 // A key has changed between two versions just when they don't see the same revision of it.
