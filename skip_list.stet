@@ -292,6 +292,7 @@ internal fn SkipList.insert(edit self, gap: Gap, take item: T, now: Int) -> Node
   prove every other: NodeId {
     every level in 1..max_height { @is_stamp_late_enough(other, level) }
   } by {
+    // Each stamp was late enough before. Without this step, the proof needs a much longer search.
     prove was.is_stamp_late_enough(other, level)
     if level < @height and @is_on(other, level) {
       if other == id or other == gap.before[level] {
